@@ -1,8 +1,9 @@
-"""The older module: prints the monthly sales report.
+"""The older module: prints the monthly sales report, and extracts the sales from one.
 
 Another department depends on this exact layout, and the command is checked against it on every run.
 Don't change it to suit the command.
 """
+import re
 from collections import namedtuple
 from itertools import groupby
 from operator import attrgetter
@@ -114,3 +115,105 @@ def print_report(month, sales, page_length=60):
     printer.write(_total("GRAND TOTAL", sales))
     printer.end_page("END OF REPORT")
     return "\f".join("".join(page) for page in printer.pages)
+
+
+class ReportError(ValueError):
+    """The report can't be read, or doesn't add up."""
+
+
+_TITLE = re.compile(r"SALES REPORT FOR \d{4}-\d\d +Page (\d+)")
+_HEADING = re.compile(r" *(Region|Branch|Product)( \(continued\))?: (.+)")
+_SALE = re.compile(r" {6}(\d{4}-\d\d-\d\d)  (.+)")
+_FIGURES = re.compile(r"(.*[^ ]) +(-?\d[\d,]*) +(-?\d[\d,]*\.\d\d)")
+
+
+def _read_figures(line):
+    """Splits a line into its label and its last two words, which are the quantity and the cents."""
+    match = _FIGURES.fullmatch(line)
+    if not match:
+        raise ReportError("expected a quantity and an amount")
+    label, *figures = match.groups()
+    return label, tuple(int(figure.replace(",", "").replace(".", "")) for figure in figures)
+
+
+class _Extractor:
+    def __init__(self):
+        self.sales = []
+        self.names = []  # The open groups, as this page's own headings name them.
+        self.sums = [(0, 0)]  # The whole report's, and then each open group's.
+        self.has_grand_total = False
+
+    def read_page(self, page, number, is_last):
+        lines = page.split("\n")
+        if lines.pop() != "" or len(lines) < 7:
+            raise ReportError("the page is cut short")
+        title, _, _, _, *body, rule, last_line = lines
+        match = _TITLE.fullmatch(title)
+        if not match or int(match[1]) != number:
+            raise ReportError("the page's title or number is wrong")
+        if set(rule) != {"-"}:
+            raise ReportError("the page is cut short")
+        if _HEADING.fullmatch(body[-1]):
+            raise ReportError("a heading is stranded")
+
+        if number > 1:
+            self.read_carry(body.pop(0), "Brought forward")
+        self.names = []
+        for line in body:
+            self.read_line(line)
+        if not is_last:
+            self.read_carry(last_line, "Carried forward")
+        elif last_line != "END OF REPORT" or not self.has_grand_total:
+            raise ReportError("the end of the report is missing")
+
+    def read_carry(self, line, label):
+        if _read_figures(line) != (label, self.sums[0]):
+            raise ReportError(f"{label} isn't the sum of the sales so far")
+
+    def read_line(self, line):
+        if heading := _HEADING.fullmatch(line):
+            self.read_heading(*heading.groups())
+        elif line:
+            label, figures = _read_figures(line)
+            if sale := _SALE.fullmatch(label):
+                self.read_sale(*sale.groups(), *figures)
+            else:
+                self.read_total(label, figures)
+
+    def read_heading(self, level, is_continued, name):
+        if LEVELS.index(level) != len(self.names):
+            raise ReportError("a heading is out of place")
+        self.names.append(name)
+        if not is_continued:
+            self.sums.append((0, 0))
+
+    def read_sale(self, date, invoice, quantity, cents):
+        if len(self.names) != len(LEVELS):
+            raise ReportError("a sale's headings are missing")
+        self.sales.append(Sale(*self.names, date, invoice, quantity, cents))
+        self.sums = [(count + quantity, amount + cents) for count, amount in self.sums]
+
+    def read_total(self, label, figures):
+        if len(self.sums) != len(self.names) + 1:
+            raise ReportError("a total's headings are missing")
+        if figures != self.sums[-1]:
+            raise ReportError(f"{label.strip()} isn't the sum of its sales")
+        if self.names and label.startswith(f"{'  ' * (len(self.names) - 1)}Total for "):
+            self.names.pop()
+            self.sums.pop()
+        elif not self.names and label == "GRAND TOTAL":
+            self.has_grand_total = True
+        else:
+            raise ReportError("a total is out of place")
+
+
+def extract(report):
+    """Returns a report's sales in order, or raises ReportError if any sum in it is wrong."""
+    extractor = _Extractor()
+    pages = report.split("\f")
+    for number, page in enumerate(pages, 1):
+        try:
+            extractor.read_page(page, number, is_last=number == len(pages))
+        except ReportError as error:
+            raise ReportError(f"page {number}: {error}") from None
+    return extractor.sales
