@@ -1,0 +1,1 @@
+# files: legacy/sales_report.py
