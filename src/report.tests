@@ -1,0 +1,30 @@
+import ./samples { Sample, ShortPage, december, from_csv }
+
+// The claims on `write` would still hold if its checks refused everything.
+test "valid sales always pass both checks" (drawn: List<Sample>, page_length: ShortPage) {
+  expect write(december, samples.small(drawn), page_length).restored_figures == 0
+  written = write(december, samples.of_any_size(drawn), page_length)
+  expect (written.restored_figures > 0) == (written.page_width > 72)
+}
+
+test "any name survives the trip" (sale: Sale) {
+  _ = write(december, [Sale { ..sale, date: december.last_day() }], 12)
+}
+
+test "the largest figures pass both checks" {
+  figures =
+    each("9223372036854775807,92233720368547758.07", "-9223372036854775808,-92233720368547758.08")
+  sales = from_csv("N,B,P,2026-12-01,A,{figures}\n".repeat(3))
+
+  // Three sales and four totals, with two figures each.
+  expect write(december, sales, Int.max_value()).restored_figures == 14
+}
+
+test "a month with no sales is one page" { expect write(december, [], 12).page_count == 1 }
+
+test "damaged input is either refused as it's read, or reported in full" (position: u16, byte: u8) {
+  var input = concat([samples.header, "N,\"B, b\",P,2026-12-01,A-1,10,-1.50\n"])
+  input[Int(position) % input.size] = byte
+  parsed = sales.parse(input.utf8_lossy(), december) catch _ { return }
+  _ = write(december, parsed, 12)
+}

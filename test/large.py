@@ -1,0 +1,29 @@
+#!/usr/bin/env python3
+"""Runs the built program on a large month, with figures that fit and figures that don't."""
+import os
+import random
+import subprocess
+import sys
+
+COUNT = int(sys.argv[1]) if len(sys.argv) > 1 else 100_000
+
+
+def check(max_amount, expected_notice):
+    draw = random.Random(1).randint
+    rows, total = ["region,branch,product,date,invoice,quantity,amount"], 0
+    for number in range(COUNT):
+        amount = draw(-max_amount // 10, max_amount)
+        total += amount
+        groups = f"R{draw(1, 8)},B{draw(1, 20)},P{draw(1, 200)}"
+        rows.append(f"{groups},2026-12-{draw(1, 31):02},INV-{number},1,{amount}.00")
+
+    command = [os.environ["PROGRAM"], "--month", "2026-12"]
+    ran = subprocess.run(command, input="\n".join(rows), capture_output=True, text=True)
+    assert ran.returncode == 0 and expected_notice in ran.stderr, ran.stderr
+    assert ran.stdout.count("INV-") == COUNT
+    assert max(page.count("\n") for page in ran.stdout.split("\f")) == 60
+    assert ran.stdout.split("\n")[-4].split() == ["GRAND", "TOTAL", f"{COUNT:,}", f"{total:,}.00"]
+
+
+check(1_000, "identical to the old printer's")
+check(1_000_000_000, "the pages were widened")
