@@ -1,6 +1,7 @@
 // salesreport --month YYYY-MM [--page-length LINES] [FILE]
 import cli
 import io
+import system
 import time
 import ./compare
 import ./legacy
@@ -39,7 +40,7 @@ fn read_sales(options: Options) -> List<Sale> {
   text = bytes.utf8()
     else fail Failure { problem: :invalid_sales, message: "the input isn't UTF-8" }
   sales.parse(text, options.month) catch e {
-    fail Failure { problem: :invalid_sales, message: "{e}" }
+    fail Failure { problem: :invalid_sales, message: system.unquoted_line("{e}") }
   }
 }
 

@@ -45,6 +45,8 @@ test "bad input and bad options print no report" with scenarios {
     expect run_command("--month 2026-12") == refusal(1, "the first line has no column named region")
     expect run_command("--month 2026-12", input: [0xff]) == refusal(1, "the input isn't UTF-8")
     expect run_command("--month 2026-12 x") == refusal(2, `"x": no such file or folder`)
+    expect run_command("--month 2026-12", input: header + north.replace("Leeds", ""))
+      == refusal(1, "branch: can't be blank or hold control characters, on line 2")
     for options in ["", "--month 0000-12", "--month 2026-12 --page-length 11"] {
       expect run_command("sales.csv {options}") is CommandResult { exit_code: 2, stdout: "", .. }
     }
