@@ -20,3 +20,16 @@
 7. A report that hasn't passed the comparison and the extraction is never printed.
 
 ## Other rules
+- Groups are ordered by code point, so "Z" comes before "a", and "north" isn't "North". A product's
+  sales are ordered by date, and ties keep the file's order.
+- Identical rows are separate sales, and an invoice may appear on several.
+- Cells are trimmed, and unknown columns are ignored. A name or an invoice can't be blank or hold
+  control characters. An amount with a fraction of a cent is refused, and never rounded.
+- A sale's quantity and its cents must each fit in a signed 64-bit integer. Totals may be larger.
+- A file with only a header gives one page with a grand total of zero. An empty file is refused.
+- A product's subtotal stays on the page of its last sale. Other totals may start a page, below the
+  repeated headings.
+- A blank line separates branches and precedes the grand total, except at the top of a page.
+- A page isn't padded to its length. A form feed goes between pages, and not after the last.
+- A subtotal's label is cut at 45 characters. Headings and invoices are never cut, so a long one
+  makes its line longer. Widths count code points.
