@@ -1,6 +1,7 @@
 // These run the real main, and the real Python module, on a simulated machine.
 import server/scenarios { CommandResult, run_command, start_command }
 import ./legacy { Legacy }
+import ./sales { Sale }
 import ./samples { december, from_csv, header }
 
 const north = "North,Leeds,Bolts,2026-12-01,A-1,1200,1234.50\n"
@@ -67,6 +68,24 @@ test "nothing is printed if the extractor loses, repeats or changes a sale" with
   message = "the extractor didn't recover the sales that were given"
   with_tool(() => {
     expect run_command("--month 2026-12 sales.csv") == refusal(4, message)
+  })
+}
+
+// Hands the real extractor a report with a wrong cent, so that the refusal comes from Python.
+type MisreadCent {}
+
+MisreadCent is Legacy {
+  forward print_report
+
+  fn extract(self, text: Str) -> List<Sale> { Legacy.extract(text.replace("-0.05\n-", "-0.06\n-")) }
+}
+
+test "nothing is printed if the extractor refuses the report"
+    with scenarios, Legacy = MisreadCent {} {
+  reason = "page 3: Total for Nuts isn't the sum of its sales"
+  with_tool(() => {
+    expect run_command("--month 2026-12 --page-length 12 sales.csv")
+      == refusal(4, "the extractor refused the report: \"{reason}\"")
   })
 }
 
