@@ -1,5 +1,6 @@
 // The report's headings, sales and nested subtotals, before they're divided into pages.
-import ./sales { Sale }
+import ./reading { Entry, all_right, entries, is_right, is_total, is_under, open_below, sales_in }
+import ./sales { Sale, is_grouped }
 
 pub table Level | title: Str {
   region        | "Region"
@@ -65,33 +66,150 @@ fn shared_depth(sale: Sale, other: Sale) -> Depth {
   levels
 }
 
-// Takes the sales in report order.
+pub spec fn entries_in(blocks: [Block]) -> [Entry] {
+  blocks.flat_map(block => entries(block.open_groups, block.rows))
+}
+
+// The groups that the last block leaves open.
+pub spec fn left_open(blocks: [Block]) -> [Group] {
+  block = blocks.last() else return []
+  open_below(block.open_groups, block.rows)
+}
+
+// Whether each block lists just the groups that the blocks before it left open.
+pub spec fn is_chained(blocks: [Block]) -> Bool {
+  every at, block in blocks { block.open_groups == left_open(blocks[..at]) }
+}
+
+// Returns the headings that a sale opens, the sale, and its product's subtotal if that ends here.
+fn sale_rows(sale: Sale, open_before: Depth, product_total: Figures?) -> List<Row> {
+  spec open = groups_of(sale)[..open_before]
+  claim open_below(open, result) == groups_of(sale)[..levels - Int(product_total is not none)]
+  claim sales_in(entries(open, result)) == [sale]
+  claim every entry in entries(open, result) {
+    match entry.row {
+      :subtotal(group, figures) =>
+        entry.under == groups_of(sale) and entry.under.last() == group and product_total == figures
+      :heading(_) | :sale(_) => is_right(entry, [])
+      :grand_total(_) | :repeated_heading(_) | :gap => false
+    }
+  }
+
+  groups = groups_of(sale)
+  var rows = List<Row>()
+  for depth in open_before..levels {
+    invariant open_below(open, rows) == groups[..depth]
+    invariant rows.size == depth - open_before
+    invariant every entry in entries(open, rows) {
+      entry.row is :heading(_) and is_right(entry, [])
+    }
+
+    invariant sales_in(entries(open, rows)) == []
+
+    rows.push(:heading(groups[depth]))
+  }
+
+  rows.push(:sale(sale))
+  if product_total is some(figures) { rows.push(:subtotal(groups[product_depth], figures)) }
+  rows
+}
+
+// Nothing has been sold in a group before the sale that opens it.
+proof fn none_before(sales: [Sale], at: Int, groups: [Group]) {
+  require is_grouped(sales), 0 <= at < sales.size, is_under(sales[at], groups)
+  require at == 0 or not is_under(sales[at - 1], groups)
+  claim every other in sales[..at] { not is_under(other, groups) }
+  claim is_total(Figures {}, groups, sales[..at])
+}
+
+// A group's total is complete once the sale that closes it has been added.
+proof fn none_after(sales: [Sale], at: Int, groups: [Group], figures: Figures) {
+  require is_grouped(sales), 0 <= at < sales.size, is_under(sales[at], groups)
+  require at + 1 == sales.size or not is_under(sales[at + 1], groups)
+  require is_total(figures, groups, sales[..at + 1])
+  claim every other in sales[at + 1..] { not is_under(other, groups) }
+  claim is_total(figures, groups, sales)
+}
+
 pub fn blocks(sales: [Sale]) -> List<Block> {
+  proved require is_grouped(sales)
+
+  // It holds each sale once, in order, and no other.
+  claim sales_in(entries_in(result)) == sales
+
+  // Each sale is under its own headings, and each total is the sum of all of its group's sales.
+  claim all_right(entries_in(result), sales)
+
+  // Each heading is closed by its subtotal, and the grand total comes last.
+  claim is_chained(result) and left_open(result).is_empty()
+  claim result.size > 0 and result[result.size - 1].rows is [:grand_total(_)]
+
   var blocks = List<Block>(), subtotals = [Figures {}; levels], grand_total = Figures {}
   for at, sale in sales {
+    invariant is_chained(blocks)
+    invariant left_open(blocks)
+      == if 0 < at < sales.size {
+        groups_of(sales[at])[..shared_depth(sales[at], sales[at - 1])]
+      } else {
+        []
+      }
+
+    invariant sales_in(entries_in(blocks)) == sales[..at]
+    invariant all_right(entries_in(blocks), sales)
+    invariant is_total(grand_total, [], sales[..at])
+    invariant at == 0 or every depth in 0..levels {
+      is_total(subtotals[depth], groups_of(sales[at - 1])[..depth + 1], sales[..at])
+    }
+
     groups = groups_of(sale)
     open_before = if at > 0 { shared_depth(sale, sales[at - 1]) } else { 0 }
     open_after = if at + 1 < sales.size { shared_depth(sale, sales[at + 1]) } else { 0 }
 
     for depth in open_before..levels { subtotals[depth] = Figures {} }
-    for edit subtotal in subtotals { subtotal.add(sale) }
-    grand_total.add(sale)
-
-    var rows = groups[open_before..].map(group => Row.heading(group))
-    rows.push(:sale(sale))
-    if open_after < levels {
-      rows.push(:subtotal(groups[product_depth], subtotals[product_depth]))
+    prove every depth in 0..levels {
+      is_total(subtotals[depth], groups[..depth + 1], sales[..at])
+    } by {
+      if depth >= open_before { none_before(sales, at, groups[..depth + 1]) }
     }
 
+    for edit subtotal in subtotals { subtotal.add(sale) }
+    prove every depth in 0..levels {
+      is_total(subtotals[depth], groups[..depth + 1], sales[..at + 1])
+    }
+
+    prove every depth in open_after..levels {
+      is_total(subtotals[depth], groups[..depth + 1], sales)
+    } by {
+      none_after(sales, at, groups[..depth + 1], subtotals[depth])
+    }
+
+    grand_total.add(sale)
+
+    product_total = if open_after < levels { some(subtotals[product_depth]) } else { none }
+    rows = sale_rows(sale, open_before, product_total)
+    prove open_below(groups[..open_before], rows) == groups[..max(open_after, product_depth)]
+    prove sales_in(entries(groups[..open_before], rows)) == [sale]
+    prove all_right(entries(groups[..open_before], rows), sales)
     follows_a_branch = at > 0 and open_before < product_depth
     blocks.push(Block { open_groups: groups[..open_before], has_gap: follows_a_branch, rows })
 
     for depth in reverse open_after..product_depth {
+      invariant is_chained(blocks)
+      invariant left_open(blocks) == groups[..max(depth, open_after)]
+      invariant sales_in(entries_in(blocks)) == sales[..at + 1]
+      invariant all_right(entries_in(blocks), sales)
+
       subtotal = Row.subtotal(groups[depth], subtotals[depth])
+      prove entries(groups[..depth + 1], [subtotal])
+        == [Entry { under: groups[..depth + 1], row: subtotal }]
+      prove all_right(entries(groups[..depth + 1], [subtotal]), sales)
       blocks.push(Block { open_groups: groups[..depth + 1], rows: [subtotal] })
     }
   }
 
+  prove is_total(grand_total, [], sales)
+  prove entries([], [Row.grand_total(grand_total)])
+    == [Entry { under: [], row: :grand_total(grand_total) }]
   blocks.push(Block { open_groups: [], has_gap: sales.size > 0, rows: [:grand_total(grand_total)] })
   blocks
 }

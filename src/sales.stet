@@ -57,7 +57,22 @@ pub fn parse(text: Str, month: time.YearMonth) -> List<Sale> {
   sales
 }
 
+// Whether the sales of each region, branch and product are next to each other.
+pub spec fn is_grouped(sales: [Sale]) -> Bool {
+  every later in 0..sales.size {
+    every earlier in 0..later { not comes_before(sales[later], sales[earlier]) }
+  }
+}
+
+pub spec fn comes_before(a: Sale, b: Sale) -> Bool {
+  if a.region != b.region { return a.region < b.region }
+  if a.branch != b.branch { return a.branch < b.branch }
+  a.product < b.product
+}
+
 // Sorting by UTF-8 bytes gives the order that Python gets from code points.
 pub fn in_report_order(sales: [Sale]) -> List<Sale> {
+  claim is_permutation(result, sales) and is_grouped(result)
+
   sales.sorted_by(sale => (sale.region[..], sale.branch[..], sale.product[..], sale.date))
 }

@@ -1,0 +1,59 @@
+// What rows mean to someone who reads them from the top. Only claims use this, and it shares no
+// code with what it judges.
+import ./outline { Figures, Group, Row }
+import ./sales { Sale }
+
+// A row, and the groups whose headings are above it and whose subtotals aren't, outermost first.
+pub spec data Entry { under: List<Group>, row: Row }
+
+// The groups that are open below the rows, given those that are open above them.
+pub spec fn open_below(open: [Group], rows: [Row]) -> [Group] {
+  row = rows.last() else return open
+  above = open_below(open, rows[..rows.size - 1])
+  match row {
+    :heading(group) | :repeated_heading(group) => above + [group]
+    :subtotal(_, _) => above[..max(above.size - 1, 0)]
+    :sale(_) | :grand_total(_) | :gap => above
+  }
+}
+
+// Blank lines and repeated headings only come from paging, so they aren't entries.
+pub spec fn entries(open: [Group], rows: [Row]) -> [Entry] {
+  row = rows.last() else return []
+  above = rows[..rows.size - 1]
+  if row is :gap | :repeated_heading(_) { return entries(open, above) }
+  entries(open, above) + [Entry { under: open_below(open, above), row }]
+}
+
+pub spec fn sales_in(listed: [Entry]) -> [Sale] {
+  listed.flat_map(entry => if entry.row is :sale(sale) { [sale] } else { [] })
+}
+
+pub spec fn is_under(sale: Sale, groups: [Group]) -> Bool {
+  groups.size <= 3
+    and (groups.size < 1 or groups[0].level == :region and groups[0].name == sale.region)
+    and (groups.size < 2 or groups[1].level == :branch and groups[1].name == sale.branch)
+    and (groups.size < 3 or groups[2].level == :product and groups[2].name == sale.product)
+}
+
+// Whether the figures are the sum of all of the sales that belong under these groups.
+pub spec fn is_total(figures: Figures, groups: [Group], sales: [Sale]) -> Bool {
+  figures.quantity == sales.sum(sale => if is_under(sale, groups) { sale.quantity } else { 0 })
+    and figures.cents
+      == sales.sum(sale => if is_under(sale, groups) { sale.amount.units } else { 0 })
+}
+
+pub spec fn is_right(entry: Entry, sales: [Sale]) -> Bool {
+  under = entry.under
+  match entry.row {
+    :heading(group) => Int(group.level) == under.size
+    :sale(sale) => under.size == 3 and is_under(sale, under)
+    :subtotal(group, figures) => under.last() == group and is_total(figures, under, sales)
+    :grand_total(figures) => under.is_empty() and is_total(figures, [], sales)
+    :repeated_heading(_) | :gap => false
+  }
+}
+
+pub spec fn all_right(listed: [Entry], sales: [Sale]) -> Bool {
+  every entry in listed { is_right(entry, sales) }
+}
