@@ -1,5 +1,10 @@
 // The report's headings, sales and nested subtotals, before they're divided into pages.
-import ./reading { Entry, all_right, entries, is_right, is_total, is_under, open_below, sales_in }
+part proofs/outline
+
+import ./reading {
+  Entry, all_right, entries, is_right, is_total, is_under, open_below, sales_in, total_count,
+  has_sales, totals_each_once,
+}
 import ./sales { Sale, is_grouped }
 
 pub table Level | title: Str {
@@ -86,6 +91,11 @@ fn sale_rows(sale: Sale, open_before: Depth, product_total: Figures?) -> List<Ro
   spec open = groups_of(sale)[..open_before]
   claim open_below(open, result) == groups_of(sale)[..levels - Int(product_total is not none)]
   claim sales_in(entries(open, result)) == [sale]
+  claim every groups: List<Group> {
+    total_count(entries(open, result), groups)
+      == Int(product_total is not none and groups == groups_of(sale))
+  }
+
   claim every entry in entries(open, result) {
     match entry.row {
       :subtotal(group, figures) =>
@@ -114,23 +124,6 @@ fn sale_rows(sale: Sale, open_before: Depth, product_total: Figures?) -> List<Ro
   rows
 }
 
-// Nothing has been sold in a group before the sale that opens it.
-proof fn none_before(sales: [Sale], at: Int, groups: [Group]) {
-  require is_grouped(sales), 0 <= at < sales.size, is_under(sales[at], groups)
-  require at == 0 or not is_under(sales[at - 1], groups)
-  claim every other in sales[..at] { not is_under(other, groups) }
-  claim is_total(Figures {}, groups, sales[..at])
-}
-
-// A group's total is complete once the sale that closes it has been added.
-proof fn none_after(sales: [Sale], at: Int, groups: [Group], figures: Figures) {
-  require is_grouped(sales), 0 <= at < sales.size, is_under(sales[at], groups)
-  require at + 1 == sales.size or not is_under(sales[at + 1], groups)
-  require is_total(figures, groups, sales[..at + 1])
-  claim every other in sales[at + 1..] { not is_under(other, groups) }
-  claim is_total(figures, groups, sales)
-}
-
 pub fn blocks(sales: [Sale]) -> List<Block> {
   proved require is_grouped(sales)
 
@@ -139,6 +132,9 @@ pub fn blocks(sales: [Sale]) -> List<Block> {
 
   // Each sale is under its own headings, and each total is the sum of all of its group's sales.
   claim all_right(entries_in(result), sales)
+
+  // No group is split in two, or left without a total.
+  claim totals_each_once(entries_in(result), sales)
 
   // Each heading is closed by its subtotal, and the grand total comes last.
   claim is_chained(result) and left_open(result).is_empty()
@@ -156,6 +152,7 @@ pub fn blocks(sales: [Sale]) -> List<Block> {
 
     invariant sales_in(entries_in(blocks)) == sales[..at]
     invariant all_right(entries_in(blocks), sales)
+    invariant has_closed_totals(entries_in(blocks), sales[..at], left_open(blocks))
     invariant is_total(grand_total, [], sales[..at])
     invariant at == 0 or every depth in 0..levels {
       is_total(subtotals[depth], groups_of(sales[at - 1])[..depth + 1], sales[..at])
@@ -190,6 +187,14 @@ pub fn blocks(sales: [Sale]) -> List<Block> {
     prove open_below(groups[..open_before], rows) == groups[..max(open_after, product_depth)]
     prove sales_in(entries(groups[..open_before], rows)) == [sale]
     prove all_right(entries(groups[..open_before], rows), sales)
+    proof sale_keeps_totals(
+      entries_in(blocks),
+      entries(groups[..open_before], rows),
+      sales,
+      at,
+      open_before,
+      open_after < levels,
+    )
     follows_a_branch = at > 0 and open_before < product_depth
     blocks.push(Block { open_groups: groups[..open_before], has_gap: follows_a_branch, rows })
 
@@ -198,11 +203,13 @@ pub fn blocks(sales: [Sale]) -> List<Block> {
       invariant left_open(blocks) == groups[..max(depth, open_after)]
       invariant sales_in(entries_in(blocks)) == sales[..at + 1]
       invariant all_right(entries_in(blocks), sales)
+      invariant has_closed_totals(entries_in(blocks), sales[..at + 1], left_open(blocks))
 
       subtotal = Row.subtotal(groups[depth], subtotals[depth])
       prove entries(groups[..depth + 1], [subtotal])
         == [Entry { under: groups[..depth + 1], row: subtotal }]
       prove all_right(entries(groups[..depth + 1], [subtotal]), sales)
+      proof subtotal_closes(entries_in(blocks), sales[..at + 1], sale, depth, subtotal)
       blocks.push(Block { open_groups: groups[..depth + 1], rows: [subtotal] })
     }
   }

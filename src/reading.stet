@@ -57,3 +57,19 @@ pub spec fn is_right(entry: Entry, sales: [Sale]) -> Bool {
 pub spec fn all_right(listed: [Entry], sales: [Sale]) -> Bool {
   every entry in listed { is_right(entry, sales) }
 }
+
+// How many totals there are for these groups. The grand total is the one for no groups.
+pub spec fn total_count(listed: [Entry], groups: [Group]) -> Int {
+  listed.count(entry => entry.row is :subtotal(_, _) | :grand_total(_) and entry.under == groups)
+}
+
+pub spec fn has_sales(groups: [Group], sales: [Sale]) -> Bool {
+  any sale in sales { is_under(sale, groups) }
+}
+
+// Each group that has sales is totaled once, and so is the whole report, and nothing else is.
+pub spec fn totals_each_once(listed: [Entry], sales: [Sale]) -> Bool {
+  every groups: List<Group> {
+    total_count(listed, groups) == Int(groups.is_empty() or has_sales(groups, sales))
+  }
+}
