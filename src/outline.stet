@@ -2,8 +2,8 @@
 part proofs/outline
 
 import ./reading {
-  Entry, all_right, entries, is_right, is_total, is_under, open_below, sales_in, total_count,
-  has_sales, totals_each_once,
+  Entry, all_right, entries, has_sales, is_right, is_total, is_under, open_below, sales_in,
+  total_count, totals_each_once,
 }
 import ./sales { Sale, is_grouped }
 
@@ -88,33 +88,12 @@ pub spec fn is_chained(blocks: [Block]) -> Bool {
 
 // Returns the headings that a sale opens, the sale, and its product's subtotal if that ends here.
 fn sale_rows(sale: Sale, open_before: Depth, product_total: Figures?) -> List<Row> {
-  spec open = groups_of(sale)[..open_before]
-  claim open_below(open, result) == groups_of(sale)[..levels - Int(product_total is not none)]
-  claim sales_in(entries(open, result)) == [sale]
-  claim every groups: List<Group> {
-    total_count(entries(open, result), groups)
-      == Int(product_total is not none and groups == groups_of(sale))
-  }
-
-  claim every entry in entries(open, result) {
-    match entry.row {
-      :subtotal(group, figures) =>
-        entry.under == groups_of(sale) and entry.under.last() == group and product_total == figures
-      :heading(_) | :sale(_) => is_right(entry, [])
-      :grand_total(_) | :repeated_heading(_) | :gap => false
-    }
-  }
+  claim are_sale_rows(result, sale, open_before, product_total)
 
   groups = groups_of(sale)
   var rows = List<Row>()
   for depth in open_before..levels {
-    invariant open_below(open, rows) == groups[..depth]
-    invariant rows.size == depth - open_before
-    invariant every entry in entries(open, rows) {
-      entry.row is :heading(_) and is_right(entry, [])
-    }
-
-    invariant sales_in(entries(open, rows)) == []
+    invariant are_headings(rows, groups[..open_before], groups[..depth])
 
     rows.push(:heading(groups[depth]))
   }
@@ -142,81 +121,43 @@ pub fn blocks(sales: [Sale]) -> List<Block> {
 
   var blocks = List<Block>(), subtotals = [Figures {}; levels], grand_total = Figures {}
   for at, sale in sales {
-    invariant is_chained(blocks)
-    invariant left_open(blocks)
-      == if 0 < at < sales.size {
-        groups_of(sales[at])[..shared_depth(sales[at], sales[at - 1])]
-      } else {
-        []
-      }
-
-    invariant sales_in(entries_in(blocks)) == sales[..at]
-    invariant all_right(entries_in(blocks), sales)
-    invariant has_closed_totals(entries_in(blocks), sales[..at], left_open(blocks))
+    invariant outlines(blocks, sales, at, open_before_sale(sales, at))
     invariant is_total(grand_total, [], sales[..at])
-    invariant at == 0 or every depth in 0..levels {
-      is_total(subtotals[depth], groups_of(sales[at - 1])[..depth + 1], sales[..at])
-    }
+    invariant at == 0 or are_subtotals(subtotals, 0, sales[at - 1], sales[..at])
 
     groups = groups_of(sale)
     open_before = if at > 0 { shared_depth(sale, sales[at - 1]) } else { 0 }
     open_after = if at + 1 < sales.size { shared_depth(sale, sales[at + 1]) } else { 0 }
 
     for depth in open_before..levels { subtotals[depth] = Figures {} }
-    prove every depth in 0..levels {
-      is_total(subtotals[depth], groups[..depth + 1], sales[..at])
-    } by {
-      if depth >= open_before { none_before(sales, at, groups[..depth + 1]) }
-    }
-
+    proof new_groups_start_at_zero(sales, at, open_before)
+    prove are_subtotals(subtotals, 0, sale, sales[..at])
     for edit subtotal in subtotals { subtotal.add(sale) }
-    prove every depth in 0..levels {
-      is_total(subtotals[depth], groups[..depth + 1], sales[..at + 1])
-    }
-
-    prove every depth in open_after..levels {
-      is_total(subtotals[depth], groups[..depth + 1], sales)
-    } by {
-      none_after(sales, at, groups[..depth + 1], subtotals[depth])
-    }
-
     grand_total.add(sale)
+    proof closed_groups_are_complete(sales, at, open_after, subtotals)
 
     product_total = if open_after < levels { some(subtotals[product_depth]) } else { none }
-    rows = sale_rows(sale, open_before, product_total)
-    prove open_below(groups[..open_before], rows) == groups[..max(open_after, product_depth)]
-    prove sales_in(entries(groups[..open_before], rows)) == [sale]
-    prove all_right(entries(groups[..open_before], rows), sales)
-    proof sale_keeps_totals(
-      entries_in(blocks),
-      entries(groups[..open_before], rows),
-      sales,
-      at,
-      open_before,
-      open_after < levels,
-    )
-    follows_a_branch = at > 0 and open_before < product_depth
-    blocks.push(Block { open_groups: groups[..open_before], has_gap: follows_a_branch, rows })
+    sale_block = Block {
+      open_groups: groups[..open_before],
+      has_gap: at > 0 and open_before < product_depth,
+      rows: sale_rows(sale, open_before, product_total),
+    }
+
+    proof adds_sale(blocks, sale_block, sales, at, open_before, product_total)
+    blocks.push(sale_block)
 
     for depth in reverse open_after..product_depth {
-      invariant is_chained(blocks)
-      invariant left_open(blocks) == groups[..max(depth, open_after)]
-      invariant sales_in(entries_in(blocks)) == sales[..at + 1]
-      invariant all_right(entries_in(blocks), sales)
-      invariant has_closed_totals(entries_in(blocks), sales[..at + 1], left_open(blocks))
+      invariant outlines(blocks, sales, at + 1, groups[..max(depth, open_after)])
 
       subtotal = Row.subtotal(groups[depth], subtotals[depth])
-      prove entries(groups[..depth + 1], [subtotal])
-        == [Entry { under: groups[..depth + 1], row: subtotal }]
-      prove all_right(entries(groups[..depth + 1], [subtotal]), sales)
-      proof subtotal_closes(entries_in(blocks), sales[..at + 1], sale, depth, subtotal)
-      blocks.push(Block { open_groups: groups[..depth + 1], rows: [subtotal] })
+      total_block = Block { open_groups: groups[..depth + 1], rows: [subtotal] }
+      proof adds_subtotal(blocks, total_block, sales, at, depth)
+      blocks.push(total_block)
     }
   }
 
-  prove is_total(grand_total, [], sales)
-  prove entries([], [Row.grand_total(grand_total)])
-    == [Entry { under: [], row: :grand_total(grand_total) }]
-  blocks.push(Block { open_groups: [], has_gap: sales.size > 0, rows: [:grand_total(grand_total)] })
+  last = Block { open_groups: [], has_gap: sales.size > 0, rows: [:grand_total(grand_total)] }
+  proof adds_grand_total(blocks, last, sales)
+  blocks.push(last)
   blocks
 }

@@ -7,6 +7,65 @@ spec fn has_closed_totals(listed: [Entry], sales: [Sale], open: [Group]) -> Bool
   }
 }
 
+// Whether the blocks are right for the first `done` sales, and leave these groups open.
+spec fn outlines(blocks: [Block], sales: [Sale], done: Int, open: [Group]) -> Bool {
+  opaque
+  0 <= done <= sales.size
+    and is_chained(blocks)
+    and left_open(blocks) == open
+    and sales_in(entries_in(blocks)) == sales[..done]
+    and all_right(entries_in(blocks), sales)
+    and has_closed_totals(entries_in(blocks), sales[..done], open)
+}
+
+spec fn open_before_sale(sales: [Sale], at: Int) -> [Group] {
+  if not 0 < at < sales.size { return [] }
+  groups_of(sales[at])[..shared_depth(sales[at], sales[at - 1])]
+}
+
+// Whether these are the totals of a sale's groups, from the given depth inward.
+spec fn are_subtotals(
+  subtotals: [Figures; levels],
+  from: Depth,
+  sale: Sale,
+  sales: [Sale],
+) -> Bool {
+  every depth in from..levels {
+    is_total(subtotals[depth], groups_of(sale)[..depth + 1], sales)
+  }
+}
+
+spec fn are_headings(rows: [Row], open: [Group], opened: [Group]) -> Bool {
+  open_below(open, rows) == opened
+    and open.size + rows.size == opened.size
+    and sales_in(entries(open, rows)).is_empty()
+    and every entry in entries(open, rows) { entry.row is :heading(_) and is_right(entry, []) }
+}
+
+spec fn are_sale_rows(
+  rows: [Row],
+  sale: Sale,
+  open_before: Depth,
+  product_total: Figures?,
+) -> Bool {
+  path = groups_of(sale)
+  listed = entries(path[..open_before], rows)
+  is_closing = product_total is not none
+  open_below(path[..open_before], rows) == path[..levels - Int(is_closing)]
+    and sales_in(listed) == [sale]
+    and (every groups: List<Group> {
+      total_count(listed, groups) == Int(is_closing and groups == path)
+    })
+    and every entry in listed {
+      match entry.row {
+        :subtotal(group, figures) =>
+          entry.under == path and entry.under.last() == group and product_total == figures
+        :heading(_) | :sale(_) => is_right(entry, [])
+        :grand_total(_) | :repeated_heading(_) | :gap => false
+      }
+    }
+}
+
 // Nothing has been sold in a group before the sale that opens it.
 proof fn none_before(sales: [Sale], at: Int, groups: [Group]) {
   require is_grouped(sales), 0 <= at < sales.size, is_under(sales[at], groups)
@@ -24,54 +83,86 @@ proof fn none_after(sales: [Sale], at: Int, groups: [Group], figures: Figures) {
   claim is_total(figures, groups, sales)
 }
 
-// The groups that a sale opens are new, so none of them has been totaled yet.
-proof fn sale_keeps_totals(
-  listed: [Entry],
-  added: [Entry],
+proof fn new_groups_start_at_zero(sales: [Sale], at: Int, open_before: Depth) {
+  require is_grouped(sales), 0 <= at < sales.size
+  require open_before == open_before_sale(sales, at).size
+  claim every depth in open_before..levels {
+    is_total(Figures {}, groups_of(sales[at])[..depth + 1], sales[..at])
+  } by {
+    none_before(sales, at, groups_of(sales[at])[..depth + 1])
+  }
+}
+
+proof fn closed_groups_are_complete(
+  sales: [Sale],
+  at: Int,
+  open_after: Depth,
+  subtotals: [Figures; levels],
+) {
+  require is_grouped(sales), 0 <= at < sales.size
+  require open_after == open_before_sale(sales, at + 1).size
+  require are_subtotals(subtotals, 0, sales[at], sales[..at + 1])
+  claim every depth in open_after..levels {
+    is_total(subtotals[depth], groups_of(sales[at])[..depth + 1], sales)
+  } by {
+    none_after(sales, at, groups_of(sales[at])[..depth + 1], subtotals[depth])
+  }
+}
+
+proof fn adds_sale(
+  blocks: [Block],
+  block: Block,
   sales: [Sale],
   at: Int,
   open_before: Depth,
-  is_closing: Bool,
+  product_total: Figures?,
 ) {
   require is_grouped(sales), 0 <= at < sales.size
 
   spec path = groups_of(sales[at])
 
-  require open_before == if at > 0 { shared_depth(sales[at], sales[at - 1]) } else { 0 }
-  require has_closed_totals(listed, sales[..at], path[..open_before])
-  require every groups: List<Group> {
-    total_count(added, groups) == Int(is_closing and groups == path)
-  }
+  require block.open_groups == open_before_sale(sales, at), block.open_groups == path[..open_before]
+  require outlines(blocks, sales, at, block.open_groups)
+  require are_sale_rows(block.rows, sales[at], open_before, product_total)
+  require if product_total is some(figures) { is_total(figures, path, sales) }
 
-  claim has_closed_totals(listed + added, sales[..at + 1], path[..levels - Int(is_closing)])
+  claim outlines(blocks + [block], sales, at + 1, path[..levels - Int(product_total is not none)])
 
-  prove every groups: List<Group> { is_under(sales[at], groups) == groups.is_prefix_of(path) }
-  prove every groups: List<Group> {
-    has_sales(groups, sales[..at + 1])
-      == (has_sales(groups, sales[..at]) or is_under(sales[at], groups))
-  }
-
-  prove every groups: List<Group> {
-    if is_under(sales[at], groups) and groups.size > open_before {
-      not has_sales(groups, sales[..at])
-    }
-  } by {
-    if is_under(sales[at], groups) and groups.size > open_before { none_before(sales, at, groups) }
-  }
-
-  prove every groups: List<Group> {
-    total_count(listed + added, groups) == total_count(listed, groups) + total_count(added, groups)
-  }
+  spec added = entries(block.open_groups, block.rows)
+  prove entries_in(blocks + [block]) == entries_in(blocks) + added
+  prove all_right(added, sales)
+  prove has_closed_totals(
+    entries_in(blocks) + added,
+    sales[..at + 1],
+    path[..levels - Int(product_total is not none)],
+  )
 }
 
-// A subtotal is the one total of the innermost open group.
-proof fn subtotal_closes(listed: [Entry], sales: [Sale], sale: Sale, depth: Int, row: Row) {
-  require 0 <= depth < levels, sales.has(sale), row is :subtotal(_, _)
+proof fn adds_subtotal(blocks: [Block], block: Block, sales: [Sale], at: Int, depth: Int) {
+  require 0 <= at < sales.size, 0 <= depth < levels
 
-  spec open = groups_of(sale)[..depth + 1]
+  spec open = groups_of(sales[at])[..depth + 1]
 
-  require has_closed_totals(listed, sales, open)
+  require outlines(blocks, sales, at + 1, open), block.open_groups == open
+  require block.rows is [:subtotal(group, figures)]
+    and group == open[depth]
+    and is_total(figures, open, sales)
 
-  claim has_closed_totals(listed + [Entry { under: open, row }], sales, open[..depth])
-  prove has_sales(open, sales)
+  claim outlines(blocks + [block], sales, at + 1, groups_of(sales[at])[..depth])
+
+  spec added = [Entry { under: open, row: block.rows[0] }]
+  prove entries_in(blocks + [block]) == entries_in(blocks) + added
+  prove has_sales(open, sales[..at + 1])
+  prove has_closed_totals(entries_in(blocks) + added, sales[..at + 1], open[..depth])
+}
+
+proof fn adds_grand_total(blocks: [Block], block: Block, sales: [Sale]) {
+  require outlines(blocks, sales, sales.size, []), block.open_groups.is_empty()
+  require block.rows is [:grand_total(figures)] and is_total(figures, [], sales)
+
+  spec listed = entries_in(blocks + [block])
+  claim is_chained(blocks + [block]) and left_open(blocks + [block]).is_empty()
+  claim sales_in(listed) == sales and all_right(listed, sales) and totals_each_once(listed, sales)
+
+  prove listed == entries_in(blocks) + [Entry { under: [], row: block.rows[0] }]
 }
