@@ -51,6 +51,7 @@ pub type Block {
 }
   claim @rows.size > 0 and has_figures(@rows[@rows.size - 1])
   claim @open_groups.size + @rows.size <= max_block_lines
+  claim every row in @rows { row is not :repeated_heading(_) | :gap }
 
 // A heading for each level, a sale and its product's subtotal.
 pub const max_block_lines = levels + 2

@@ -1,5 +1,10 @@
 // Decides where each page breaks, and what it carries forward.
-import ./outline { Block, Figures, Row, has_figures, max_block_lines }
+part proofs/paging
+
+import ./outline {
+  Block, Figures, Group, Row, entries_in, has_figures, is_chained, left_open, max_block_lines,
+}
+import ./reading { Entry, entries, open_below }
 
 const header_lines = 4  // The title, a blank line, the columns' names and a rule.
 const footer_lines = 2  // A rule, and the carried-forward line or the end of the report.
@@ -20,8 +25,33 @@ spec fn cents_sold(rows: [Row]) -> Int {
   rows.sum(row => if row is :sale(sale) { sale.amount.units } else { 0 })
 }
 
+spec fn quantity_sold(rows: [Row]) -> Int {
+  rows.sum(row => if row is :sale(sale) { sale.quantity } else { 0 })
+}
+
 spec fn adds_up(page: Page) -> Bool {
   page.carried_forward.cents == page.brought_forward.cents + cents_sold(page.rows)
+    and page.carried_forward.quantity == page.brought_forward.quantity + quantity_sold(page.rows)
+}
+
+// Each page is read by itself, so a row is only under the headings that are on its own page.
+pub spec fn entries_on(pages: [Page]) -> [Entry] { pages.flat_map(page => entries([], page.rows)) }
+
+// Whether the rows begin by repeating these groups' headings, and repeat no other.
+spec fn repeats(rows: [Row], open: [Group]) -> Bool {
+  open.size <= rows.size and every at, row in rows {
+    if at < open.size {
+      row == :repeated_heading(open[at])
+    } else {
+      row is not :repeated_heading(_)
+    }
+  }
+}
+
+// The groups that are still open at the foot of the last page.
+spec fn open_at_foot(pages: [Page]) -> [Group] {
+  page = pages.last() else return []
+  open_below([], page.rows)
 }
 
 spec fn ends_with_figures(page: Page) -> Bool {
@@ -31,6 +61,7 @@ spec fn ends_with_figures(page: Page) -> Bool {
 fn Page.add(edit self, rows: [Row]) {
   claim @rows == old @rows + rows
   claim @carried_forward.cents == old @carried_forward.cents + cents_sold(rows)
+  claim @carried_forward.quantity == old @carried_forward.quantity + quantity_sold(rows)
 
   for row in rows {
     if row is :sale(sale) { @carried_forward.add(sale) }
@@ -42,16 +73,23 @@ fn Page.add(edit self, rows: [Row]) {
 // Starts the page after this one, for a block that didn't fit.
 fn Page.continuation(self, block: Block) -> Page {
   claim adds_up(result)
+  claim repeats(result.rows, block.open_groups)
+  claim open_below([], result.rows) == block.open_groups and entries([], result.rows).is_empty()
 
-  Page {
-    brought_forward: @carried_forward,
-    rows: block.open_groups.map(group => Row.repeated_heading(group)),
-    carried_forward: @carried_forward,
-  }
+  rows = block.open_groups.map(group => Row.repeated_heading(group))
+  proof repeated_headings_reopen(rows, block.open_groups)
+  Page { brought_forward: @carried_forward, rows, carried_forward: @carried_forward }
 }
 
 pub fn paginate(blocks: [Block], page_length: PageLength) -> List<Page> {
   require blocks.size > 0
+  proved require is_chained(blocks)
+
+  // The pages hold the outline's rows, once and in order, each under the same headings.
+  claim entries_on(result) == entries_in(blocks)
+
+  // Each page begins with the headings of just the groups that the page before it left open.
+  claim every at, page in result { repeats(page.rows, open_at_foot(result[..at])) }
 
   // No heading, new or repeated, is stranded at the foot of a page.
   claim result.size > 0 and every page in result { ends_with_figures(page) }
@@ -59,11 +97,13 @@ pub fn paginate(blocks: [Block], page_length: PageLength) -> List<Page> {
   // Each page brings forward what the one before it carried forward.
   claim every at in 1..result.size { result[at].brought_forward == result[at - 1].carried_forward }
 
-  // That amount starts at nothing, and grows by exactly the sales on each page.
-  claim result[0].brought_forward.cents == 0 and every page in result { adds_up(page) }
+  // Its quantity and amount start at nothing, and grow by exactly the sales on each page.
+  claim result[0].brought_forward == Figures {} and every page in result { adds_up(page) }
 
-  // A page break neither loses money nor counts it twice.
+  // A page break neither loses goods or money nor counts them twice.
   claim result[result.size - 1].carried_forward.cents == blocks.sum(block => cents_sold(block.rows))
+  claim result[result.size - 1].carried_forward.quantity
+    == blocks.sum(block => quantity_sold(block.rows))
 
   // Each page fits the paper, with the six lines around its rows and any brought-forward line.
   claim every at, page in result { page.rows.size + 6 + Int(at > 0) <= page_length }
@@ -77,6 +117,11 @@ pub fn paginate(blocks: [Block], page_length: PageLength) -> List<Page> {
       ends_with_figures(page)
     }
 
+    invariant entries_on(pages) + entries([], page.rows) == entries_in(blocks[..at])
+    invariant open_below([], page.rows) == left_open(blocks[..at])
+    invariant repeats(page.rows, open_at_foot(pages))
+    invariant every i, earlier in pages { repeats(earlier.rows, open_at_foot(pages[..i])) }
+
     lines_needed = Int(block.has_gap) + block.rows.size
     if page.rows.size + lines_needed > room_for_rows(page_length, is_first: pages.is_empty()) {
       next = page.continuation(block)
@@ -86,6 +131,7 @@ pub fn paginate(blocks: [Block], page_length: PageLength) -> List<Page> {
       page.rows.push(:gap)
     }
 
+    proof reading_goes_on(page.rows, block.rows)
     page.add(block.rows)
   }
 
