@@ -73,3 +73,9 @@ pub spec fn totals_each_once(listed: [Entry], sales: [Sale]) -> Bool {
     total_count(listed, groups) == Int(groups.is_empty() or has_sales(groups, sales))
   }
 }
+
+// Totals don't depend on the order of the sales.
+pub proof fn order_is_ignored(listed: [Entry], sorted: [Sale], sales: [Sale]) {
+  require is_permutation(sorted, sales), all_right(listed, sorted), totals_each_once(listed, sorted)
+  claim all_right(listed, sales) and totals_each_once(listed, sales)
+}

@@ -4,7 +4,8 @@ import ./compare
 import ./layout { Columns }
 import ./legacy { Legacy }
 import ./outline
-import ./paging { PageLength }
+import ./paging { Page, PageLength, entries_on }
+import ./reading { all_right, sales_in, totals_each_once }
 import ./sales { Sale, in_report_order }
 
 pub data Report {
@@ -16,7 +17,25 @@ pub data Report {
 
 pub data NotRecovered {}
 
+// Whether the pages show each sale once, under its own headings, with the right total for each
+// group.
+spec fn account_for(pages: [Page], sales: [Sale]) -> Bool {
+  listed = entries_on(pages)
+  is_permutation(sales_in(listed), sales)
+    and all_right(listed, sales)
+    and totals_each_once(listed, sales)
+}
+
 pub fn write(month: time.YearMonth, sales: [Sale], page_length: PageLength) -> Report {
+  // The text shows pages of this length that account for the sales, in whatever order those came.
+  claim if succeeds {
+    any paging.paginate(_, length) returned pages {
+      length == page_length
+        and account_for(pages, sales)
+        and result.text == layout.render(month, pages, Columns.fitting(pages))
+    }
+  }
+
   // The extractor read this very text, and found each sale once and nothing else.
   claim if succeeds {
     any Legacy.extract(read) returned found { read == result.text and is_permutation(found, sales) }
@@ -29,6 +48,7 @@ pub fn write(month: time.YearMonth, sales: [Sale], page_length: PageLength) -> R
 
   ordered = in_report_order(sales)
   pages = paging.paginate(outline.blocks(ordered), page_length)
+  proof reading.order_is_ignored(entries_on(pages), ordered, sales)
   columns = Columns.fitting(pages)
   text = layout.render(month, pages, columns)
 
