@@ -1,4 +1,17 @@
-// Compares a new report with the old printer's. It knows nothing of how the new one was laid out.
+// Compares a new report with the old printer's. Of the new layout, it only knows the columns'
+// widths.
+import ./layout { Columns }
+
+// These describe the old printer, so they aren't taken from the layout that they judge.
+pub const old_columns = Columns { quantity: 9, amount: 14 }
+const gutter = 2
+const title = "SALES REPORT FOR "
+
+// How each line that has the two columns begins. A name never comes first, so it can't forge one.
+const labels: List<Text> = [
+  "      ", "    Total for ", "  Total for ", "Total for ", "GRAND TOTAL", "Brought forward",
+  "Carried forward", "Region / Branch ",
+]
 
 // A line is none if its report has ended.
 pub data Mismatch { line: Int, new_line: Text?, old_line: Text? }
@@ -11,8 +24,10 @@ pub Mismatch is Shown {
 }
 
 // Returns how many figures the new report shows where the old one has asterisks. If there are any,
-// the two may also differ in their spacing and the length of their rules, but in nothing else.
-pub fn restored_figures(new_report: Str, old_report: Str) -> Int {
+// its columns, rules and titles are wider by just what `columns` adds, and nothing else differs.
+pub fn restored_figures(new_report: Str, old_report: Str, columns: Columns) -> Int {
+  require columns.quantity >= old_columns.quantity, columns.amount >= old_columns.amount
+
   claim (succeeds and result == 0) == (new_report == old_report)
 
   if new_report == old_report { return 0 }
@@ -23,10 +38,9 @@ pub fn restored_figures(new_report: Str, old_report: Str) -> Int {
   for at in 0..max(new_lines.size, old_lines.size) {
     (some(new_line), some(old_line)) =
       (new_lines.get(at), old_lines.get(at)) else fail mismatch(at, new_lines, old_lines)
-    if new_line == old_line { continue }
-
-    if first_changed is none { first_changed = at }
-    restored += restored_in_line(new_line, old_line) else fail mismatch(at, new_lines, old_lines)
+    if first_changed is none and new_line != old_line { first_changed = at }
+    restored += restored_in_line(new_line, old_line, columns)
+      else fail mismatch(at, new_lines, old_lines)
   }
 
   if restored == 0 {
@@ -45,24 +59,51 @@ fn mismatch(at: Int, new_lines: [Str], old_lines: [Str]) -> Mismatch {
 }
 
 // Returns none if wider columns don't explain how the lines differ.
-fn restored_in_line(new_line: Str, old_line: Str) -> Int? {
-  if is_run_of(new_line, '-') and is_run_of(old_line, '-') { return 0 }
-
-  (new_words, old_words) = (words(new_line), words(old_line))
-  if new_words.size != old_words.size { return none }
-
-  var restored = 0
-  for at, old_word in old_words {
-    if old_word == new_words[at] { continue }
-    is_figure = at >= old_words.size - 2
-    if not (is_figure and is_run_of(old_word, '*')) { return none }
-    restored += 1
+fn restored_in_line(new_line: [u8], old_line: [u8], columns: Columns) -> Int? {
+  added = columns.quantity - old_columns.quantity + columns.amount - old_columns.amount
+  if labels.any(label => old_line.starts_with(label)) {
+    if new_line.size != old_line.size + added { return none }
+    return restored_in_columns(new_line, old_line, columns.quantity)
   }
 
-  restored
+  is_match = if old_line.starts_with("-") {
+    is_stretched(new_line, old_line, 0, '-', added)
+  } else if old_line.starts_with(title) or old_line.starts_with("\u{c}" + title) {
+    is_stretched(new_line, old_line, try old_line.find_bytes("Page "), ' ', added)
+  } else {
+    new_line == old_line
+  }
+
+  if is_match { 0 } else { none }
 }
 
-// This splits only at spaces, so that a form feed is compared too.
-fn words(line: Str) -> List<Str> { line.split(' ').filter(word => not word.is_empty()) }
+// Whether the new line is the old one with `count` marks put in at one place.
+fn is_stretched(new_line: [u8], old_line: [u8], at: Size, mark: u8, count: Int) -> Bool {
+  new_line.size == old_line.size + count
+    and new_line[..at] == old_line[..at]
+    and is_all(new_line[at..at + count], mark)
+    and new_line[at + count..] == old_line[at..]
+}
 
-fn is_run_of(text: Str, mark: u8) -> Bool { text.size > 0 and text.bytes.all(byte => byte == mark) }
+fn restored_in_columns(new_line: [u8], old_line: [u8], quantity_width: Int) -> Int? {
+  start = try Size.of(old_line.size - old_columns.amount - gutter - old_columns.quantity)
+  (new_end, old_end) = (start + quantity_width, start + old_columns.quantity)
+  if new_line[..start] != old_line[..start] { return none }
+  if new_line[new_end..new_end + gutter] != old_line[old_end..old_end + gutter] { return none }
+
+  quantities = try restored_in_cell(new_line[start..new_end], old_line[start..old_end])
+  amounts = try restored_in_cell(new_line[new_end + gutter..], old_line[old_end + gutter..])
+  quantities + amounts
+}
+
+// A figure that fits the old cell has to be in it. Only one that doesn't may have been lost.
+fn restored_in_cell(new_cell: [u8], old_cell: [u8]) -> Int? {
+  added = new_cell.size - old_cell.size
+  if is_stretched(new_cell, old_cell, 0, ' ', added) { return 0 }
+
+  figure = new_cell[new_cell.skip(0, " ")..]
+  is_number = figure.all(byte => byte is '0'..='9' | ',' | '.' | '-')
+  if is_number and figure.size > old_cell.size and is_all(old_cell, '*') { 1 } else { none }
+}
+
+fn is_all(bytes: [u8], mark: u8) -> Bool { bytes.all(byte => byte == mark) }

@@ -53,7 +53,8 @@ pub fn write(month: time.YearMonth, sales: [Sale], page_length: PageLength) -> R
   text = layout.render(month, pages, columns)
 
   // The old printer gets the sales unsorted, so that their order is checked too.
-  restored_figures = compare.restored_figures(text, Legacy.print_report(month, sales, page_length))
+  restored_figures =
+    compare.restored_figures(text, Legacy.print_report(month, sales, page_length), columns)
   if Legacy.extract(text) != ordered { fail NotRecovered {} }
 
   Report { text, page_count: pages.size, page_width: columns.page_width(), restored_figures }

@@ -28,3 +28,19 @@ test "damaged input is either refused as it's read, or reported in full" (positi
   parsed = sales.parse(input.utf8_lossy(), december) catch _ { return }
   _ = write(december, parsed, 12)
 }
+
+test "asterisks in a heading's name aren't a lost figure" {
+  amount = each("1.00", "1000000000.00")
+  sales = from_csv("North East,B,P,2026-12-01,A,1,{amount}")
+  old_report = Legacy.print_report(december, sales, 60)
+  Legacy.print_report.answer_next(old_report.replace("Region: North East", "Region: North ****"))
+  expect write(december, sales, 60) fails compare.Mismatch { line: 5, .. }
+}
+
+test "asterisks don't excuse a figure that would have fit" {
+  amount = each("1.00", "1000000000.00")
+  sales = from_csv("N,B,P,2026-12-01,A,77,{amount}")
+  old_report = Legacy.print_report(december, sales, 60)
+  Legacy.print_report.answer_next(old_report.replace_first("       77", "*********"))
+  expect write(december, sales, 60) fails compare.Mismatch { line: 8, .. }
+}
