@@ -23,6 +23,22 @@ pub Mismatch is Shown {
   }
 }
 
+spec fn is_heading(line: [u8]) -> Bool {
+  line.starts_with("Region:")
+    or line.starts_with("Region (")
+    or line.starts_with("  Branch")
+    or line.starts_with("    Product")
+}
+
+spec fn unspaced(line: [u8]) -> [u8] { line.filter(byte => byte != ' ') }
+
+// A heading never differs. Nor does more than the spacing of a line, unless it's a rule or has
+// asterisks.
+spec fn is_faithful(new_line: [u8], old_line: [u8]) -> Bool {
+  if is_heading(old_line) { return new_line == old_line }
+  old_line.starts_with("-") or old_line.has('*') or unspaced(new_line) == unspaced(old_line)
+}
+
 // Returns how many figures the new report shows where the old one has asterisks. If there are any,
 // its columns, rules and titles are wider by just what `columns` adds, and nothing else differs.
 pub fn restored_figures(new_report: Str, old_report: Str, columns: Columns) -> Int {
@@ -30,12 +46,28 @@ pub fn restored_figures(new_report: Str, old_report: Str, columns: Columns) -> I
 
   claim (succeeds and result == 0) == (new_report == old_report)
 
+  // With the old printer's own widths, nothing is excused.
+  claim if succeeds and columns == old_columns { new_report == old_report }
+
+  // No line is added, lost or moved, so the pages break in the same places.
+  claim if succeeds {
+    new_parts = new_report.bytes.parts('\n')
+    old_parts = old_report.bytes.parts('\n')
+    new_parts.size == old_parts.size
+      and every at, old_line in old_parts { is_faithful(new_parts[at], old_line) }
+  }
+
   if new_report == old_report { return 0 }
 
   new_lines = new_report.split('\n').list()
   old_lines = old_report.split('\n').list()
+  prove new_lines.size == new_report.bytes.parts('\n').size
+    and old_lines.size == old_report.bytes.parts('\n').size
   var restored = 0, first_changed: Int? = none
   for at in 0..max(new_lines.size, old_lines.size) {
+    invariant at <= new_lines.size and at <= old_lines.size
+    invariant every done in 0..at { is_faithful(new_lines[done].bytes, old_lines[done].bytes) }
+
     (some(new_line), some(old_line)) =
       (new_lines.get(at), old_lines.get(at)) else fail mismatch(at, new_lines, old_lines)
     if first_changed is none and new_line != old_line { first_changed = at }
@@ -60,6 +92,10 @@ fn mismatch(at: Int, new_lines: [Str], old_lines: [Str]) -> Mismatch {
 
 // Returns none if wider columns don't explain how the lines differ.
 fn restored_in_line(new_line: [u8], old_line: [u8], columns: Columns) -> Int? {
+  claim if result is some(restored) {
+    is_faithful(new_line, old_line) and (columns != old_columns or restored == 0)
+  }
+
   added = columns.quantity - old_columns.quantity + columns.amount - old_columns.amount
   if labels.any(label => old_line.starts_with(label)) {
     if new_line.size != old_line.size + added { return none }
@@ -79,6 +115,19 @@ fn restored_in_line(new_line: [u8], old_line: [u8], columns: Columns) -> Int? {
 
 // Whether the new line is the old one with `count` marks put in at one place.
 fn is_stretched(new_line: [u8], old_line: [u8], at: Size, mark: u8, count: Int) -> Bool {
+  require at <= old_line.size, count >= 0
+
+  claim if result and mark == ' ' { unspaced(new_line) == unspaced(old_line) }
+
+  prove if new_line.size == old_line.size + count {
+    new_line == new_line[..at] + new_line[at..at + count] + new_line[at + count..]
+      and old_line == old_line[..at] + old_line[at..]
+  }
+
+  prove if new_line.size == old_line.size + count and is_all(new_line[at..at + count], ' ') {
+    unspaced(new_line[at..at + count]).is_empty()
+  }
+
   new_line.size == old_line.size + count
     and new_line[..at] == old_line[..at]
     and is_all(new_line[at..at + count], mark)
@@ -86,6 +135,10 @@ fn is_stretched(new_line: [u8], old_line: [u8], at: Size, mark: u8, count: Int) 
 }
 
 fn restored_in_columns(new_line: [u8], old_line: [u8], quantity_width: Int) -> Int? {
+  claim if result is not none {
+    old_line.has('*') or unspaced(new_line) == unspaced(old_line)
+  }
+
   start = try Size.of(old_line.size - old_columns.amount - gutter - old_columns.quantity)
   (new_end, old_end) = (start + quantity_width, start + old_columns.quantity)
   if new_line[..start] != old_line[..start] { return none }
@@ -98,6 +151,12 @@ fn restored_in_columns(new_line: [u8], old_line: [u8], quantity_width: Int) -> I
 
 // A figure that fits the old cell has to be in it. Only one that doesn't may have been lost.
 fn restored_in_cell(new_cell: [u8], old_cell: [u8]) -> Int? {
+  require old_cell.size > 0
+
+  claim if result is not none {
+    old_cell.has('*') or unspaced(new_cell) == unspaced(old_cell)
+  }
+
   added = new_cell.size - old_cell.size
   if is_stretched(new_cell, old_cell, 0, ' ', added) { return 0 }
 

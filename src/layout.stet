@@ -1,4 +1,6 @@
 // Turns pages into text. Widths count code points, as the old printer's do.
+part proofs/layout
+
 import time
 import ./outline { Figures, Group, Row }
 import ./paging { Page }
@@ -12,20 +14,63 @@ pub data Columns { quantity: Int, amount: Int }
 
 pub const usual_columns = Columns { quantity: 9, amount: 14 }
 
-fn quantity_text(figures: Figures) -> Text { figures.quantity.text().with_commas() }
+// The figures that fit the old printer's columns.
+spec fn fits(figures: Figures) -> Bool {
+  -999_999 <= figures.quantity <= 9_999_999 and -99_999_999_99 <= figures.cents <= 999_999_999_99
+}
+
+spec fn row_fits(row: Row) -> Bool {
+  match row {
+    :sale(sale) => fits(Figures { quantity: sale.quantity, cents: sale.amount.units })
+    :subtotal(_, figures) | :grand_total(figures) => fits(figures)
+    :heading(_) | :repeated_heading(_) | :gap => true
+  }
+}
+
+// Whether every sale, every total and every page's running total fits.
+pub spec fn figures_fit(pages: [Page]) -> Bool {
+  every page in pages {
+    fits(page.carried_forward) and every row in page.rows { row_fits(row) }
+  }
+}
+
+spec fn written_amount(cents: Int) -> [u8] {
+  if cents < 0 {
+    "-" + decimal_with_commas(-cents / 100) + "." + zero_padded(-cents % 100, 2)
+  } else {
+    decimal_with_commas(cents / 100) + "." + zero_padded(cents % 100, 2)
+  }
+}
+
+fn quantity_text(figures: Figures) -> Text {
+  claim result == decimal_with_commas(figures.quantity)
+
+  figures.quantity.text().with_commas()
+}
 
 fn amount_text(figures: Figures) -> Text {
+  claim result == written_amount(figures.cents)
+
   sign = if figures.cents < 0 { "-" } else { "" }
   cents = figures.cents.abs()
-  "{sign}{cents / 100}.{Int(cents % 100).zero_pad(2)}".with_commas()
+  "{sign}{(cents / 100).text().with_commas()}.{Int(cents % 100).zero_pad(2)}"
 }
 
 // Returns the usual columns, widened for any figure that wouldn't fit.
 pub fn Columns.fitting(pages: [Page]) -> Columns {
+  claim (result == usual_columns) == figures_fit(pages)
+  claim result.quantity >= usual_columns.quantity and result.amount >= usual_columns.amount
+
   var columns = usual_columns
-  for page in pages {
+  for at, page in pages {
+    invariant (columns == usual_columns) == figures_fit(pages[..at])
+
     columns.widen_for(page.carried_forward)
-    for row in page.rows {
+    spec was_usual = columns == usual_columns
+    for done, row in page.rows {
+      invariant (columns == usual_columns)
+        == (was_usual and every seen in page.rows[..done] { row_fits(seen) })
+
       match row {
         :sale(sale) => columns.widen_for(Figures.of_sale(sale))
         :subtotal(_, figures) | :grand_total(figures) => columns.widen_for(figures)
@@ -38,6 +83,10 @@ pub fn Columns.fitting(pages: [Page]) -> Columns {
 }
 
 fn Columns.widen_for(edit self, figures: Figures) {
+  claim @quantity >= old @quantity and @amount >= old @amount
+  claim if old self == usual_columns { (self == usual_columns) == fits(figures) }
+
+  proof fits_by_width(figures)
   @quantity = max(@quantity, quantity_text(figures).size)
   @amount = max(@amount, amount_text(figures).size)
 }

@@ -41,6 +41,13 @@ pub fn write(month: time.YearMonth, sales: [Sale], page_length: PageLength) -> R
     any Legacy.extract(read) returned found { read == result.text and is_permutation(found, sales) }
   }
 
+  // If the figures on those pages fit their columns, it says that none was restored.
+  claim if succeeds {
+    every paging.paginate(_, _) returned pages {
+      if layout.figures_fit(pages) { result.restored_figures == 0 }
+    }
+  }
+
   // If it says that no figure was restored, it's the old printer's text, byte for byte.
   claim if succeeds and result.restored_figures == 0 {
     Legacy.print_report(month, sales, page_length) returned result.text
