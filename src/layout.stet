@@ -4,6 +4,7 @@ part proofs/layout
 import time
 import ./outline { Figures, Group, Row }
 import ./paging { Page }
+import ./sales { is_one_line, name_is_one_line }
 
 const label_width = 45
 const gutter = "  "
@@ -93,29 +94,84 @@ fn Columns.widen_for(edit self, figures: Figures) {
 
 pub fn Columns.page_width(self) -> Int { label_width + @quantity + @amount + 2 * gutter.size }
 
+// The two columns of a line that shows these figures.
+pub spec fn cells(figures: Figures, columns: Columns) -> [u8] {
+  "  "
+    + decimal_with_commas(figures.quantity).pad_start(columns.quantity, ' ')
+    + "  "
+    + written_amount(figures.cents).pad_start(columns.amount, ' ')
+}
+
+spec fn margin(group: Group) -> [u8] { repeated_byte(' ', 2 * Int(group.level)) }
+
+pub spec fn shows_row(line: [u8], row: Row, columns: Columns) -> Bool {
+  match row {
+    :heading(group) => line == margin(group) + group.level.title + ": " + group.name
+    :repeated_heading(group) =>
+      line == margin(group) + group.level.title + " (continued): " + group.name
+    :sale(sale) => line.starts_with("      " + time.date_text(sale.date) + "  " + sale.invoice)
+      and line.ends_with(
+        cells(Figures { quantity: sale.quantity, cents: sale.amount.units }, columns)
+      )
+    :subtotal(group, figures) =>
+      line.starts_with(margin(group) + "Total for ") and line.ends_with(cells(figures, columns))
+    :grand_total(figures) =>
+      line.starts_with("GRAND TOTAL") and line.ends_with(cells(figures, columns))
+    :gap => line.is_empty()
+  }
+}
+
 fn Columns.line(self, label: Str, quantity: Str, amount: Str) -> Text {
+  claim result
+    == label.bytes.pad_end(45, ' ')
+      + "  "
+      + quantity.bytes.pad_start(@quantity, ' ')
+      + "  "
+      + amount.bytes.pad_start(@amount, ' ')
+  claim if is_one_line(label) and is_one_line(quantity) and is_one_line(amount) {
+    is_one_line(result)
+  }
+
   [label.pad_end(label_width), quantity.pad_start(@quantity), amount.pad_start(@amount)].join(
     gutter
   )
 }
 
 fn Columns.figures_line(self, label: Str, figures: Figures) -> Text {
+  claim result == label.bytes.pad_end(45, ' ') + cells(figures, self)
+  claim result.starts_with(label) and result.ends_with(cells(figures, self))
+  claim if is_one_line(label) { is_one_line(result) }
+
   @line(label, quantity_text(figures), amount_text(figures))
 }
 
-fn indent(group: Group) -> Text { "  ".repeat(Int(group.level)) }
+fn indent(group: Group) -> Text {
+  claim result == margin(group)
+
+  " ".repeat(2 * Int(group.level))
+}
 
 // Only this label may be cut short. The extractor needs headings and invoices in full.
 fn subtotal_label(group: Group) -> Text {
-  var label = ""
-  for char in "{indent(group)}Total for {group.name}".char_list().first_items(label_width) {
-    label.push_char(char)
-  }
+  claim result.starts_with(margin(group) + "Total for ") and is_one_line(result)
 
-  label
+  proof name_is_one_line(group.name)
+  start = "{indent(group)}Total for "
+  start + group.name.first_chars(label_width - start.size)
 }
 
 fn Columns.row_line(self, row: Row) -> Text {
+  claim shows_row(result, row, self)
+  claim is_one_line(result)
+
+  if row is :heading(group) | :repeated_heading(group) {
+    proof name_is_one_line(group.name)
+  }
+
+  if row is :sale(sale) {
+    proof name_is_one_line(sale.invoice)
+  }
+
   match row {
     :heading(group) => "{indent(group)}{group.level.title}: {group.name}"
     :repeated_heading(group) => "{indent(group)}{group.level.title} (continued): {group.name}"

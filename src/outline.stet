@@ -5,7 +5,7 @@ import ./reading {
   Entry, all_right, entries, has_sales, is_right, is_total, is_under, open_below, sales_in,
   total_count, totals_each_once,
 }
-import ./sales { Sale, is_grouped }
+import ./sales { Name, Sale, is_grouped }
 
 pub table Level | title: Str {
   region        | "Region"
@@ -18,7 +18,7 @@ const product_depth = levels - 1
 
 type Depth = Int where 0 <= it <= levels
 
-pub data Group { level: Level, name: Text }
+pub data Group { level: Level, name: Name }
 
 // These are wide enough that no list of sales can overflow them.
 pub data Figures { quantity: i128 = 0, cents: i128 = 0 }

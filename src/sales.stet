@@ -1,4 +1,6 @@
 // A month's sales, and how they're read from CSV.
+part proofs/sales
+
 import csv
 import time
 
@@ -10,6 +12,10 @@ pub type Name = Text where is_name(it), "can't be blank or hold control characte
 
 fn is_name(text: Str) -> Bool {
   not text.is_empty() and text.trim() == text and not text.chars.any(c => c.is_unsafe_to_print())
+}
+
+pub spec fn is_one_line(text: [u8]) -> Bool {
+  every byte in text { byte != '\n' and byte != '\u{c}' }
 }
 
 // A refund is a sale with negative figures.
