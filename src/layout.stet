@@ -3,7 +3,7 @@ part proofs/layout
 
 import time
 import ./outline { Figures, Group, Row }
-import ./paging { Page }
+import ./paging { Page, footer_lines, header_lines }
 import ./sales { is_one_line, name_is_one_line }
 
 const label_width = 45
@@ -182,27 +182,125 @@ fn Columns.row_line(self, row: Row) -> Text {
   }
 }
 
-// paging.stet leaves room for exactly the lines that this puts around a page's rows.
-pub fn render(month: time.YearMonth, pages: [Page], columns: Columns) -> Text {
+pub spec fn forward_line(label: [u8], figures: Figures, columns: Columns) -> [u8] {
+  label + repeated_byte(' ', 30) + cells(figures, columns)
+}
+
+// Whether the lines are a header of four, any brought-forward line, the rows and a footer of two.
+pub spec fn shows_page(
+  lines: [[u8]],
+  page: Page,
+  is_first: Bool,
+  is_last: Bool,
+  columns: Columns,
+) -> Bool {
+  top = 4 + Int(not is_first)
+  lines.size == top + page.rows.size + 2
+    and (is_first or lines[4] == forward_line("Brought forward", page.brought_forward, columns))
+    and (every at, row in page.rows { shows_row(lines[top + at], row, columns) })
+    and if is_last {
+      lines[lines.size - 1] == "END OF REPORT"
+    } else {
+      lines[lines.size - 1] == forward_line("Carried forward", page.carried_forward, columns)
+    }
+}
+
+// The lines of each page of a text. A form feed ends a page, and a line feed ends a line.
+pub spec fn printed_pages(text: [u8]) -> [[[u8]]] {
+  text.parts('\u{c}').map(sheet => lines_on(sheet))
+}
+
+spec fn lines_on(sheet: [u8]) -> [[u8]] {
+  lines = sheet.parts('\n')
+  if lines[lines.size - 1].is_empty() { lines[..lines.size - 1] } else { lines }
+}
+
+fn Columns.rule(self) -> Text {
+  claim is_one_line(result)
+
+  "-".repeat(@page_width())
+}
+
+fn Columns.header(self, month: time.YearMonth, page_number: Int) -> [Text; header_lines] {
+  claim every line in result { is_one_line(line) }
+
   title = "SALES REPORT FOR {month}"
-  column_names = columns.line("Region / Branch / Product / Sale", "Quantity", "Amount")
-  rule = "-".repeat(columns.page_width())
+  number = "Page {page_number}".pad_start(@page_width() - title.size)
+  ["{title}{number}", "", @line("Region / Branch / Product / Sale", "Quantity", "Amount"), @rule()]
+}
+
+fn Columns.footer(self, page: Page, is_last: Bool) -> [Text; footer_lines] {
+  if is_last { return [@rule(), "END OF REPORT"] }
+  [@rule(), @figures_line("Carried forward", page.carried_forward)]
+}
+
+fn Columns.page_lines(
+  self,
+  month: time.YearMonth,
+  page: Page,
+  number: Int,
+  is_last: Bool,
+) -> List<Text> {
+  claim shows_page(result, page, number == 1, is_last, self)
+  claim every line in result { is_one_line(line) }
+
+  var lines = List<Text>()
+  lines.extend(@header(month, number))
+  if number != 1 {
+    lines.push(@figures_line("Brought forward", page.brought_forward))
+  }
+
+  for row in page.rows { lines.push(@row_line(row)) }
+  lines.extend(@footer(page, is_last))
+  lines
+}
+
+fn page_text(lines: [Text]) -> Text {
+  proved require every line in lines { is_one_line(line) }
+
+  claim lines_on(result) == lines and not result.has('\u{c}')
+
+  var text = ""
+  for at, line in lines {
+    invariant text.bytes.parts('\n') == lines[..at] + [""]
+    invariant not text.has('\u{c}')
+
+    proof adds_line(text, line, lines[..at])
+    text.add(line)
+    text.push('\n')
+  }
+
+  text
+}
+
+pub fn render(month: time.YearMonth, pages: [Page], columns: Columns) -> Text {
+  require pages.size > 0
+
+  // Split at its form feeds and line feeds, the text is these pages and nothing more.
+  claim printed_pages(result).size == pages.size and every at, page in pages {
+    shows_page(printed_pages(result)[at], page, at == 0, at + 1 == pages.size, columns)
+  }
 
   var text = ""
   for at, page in pages {
-    number = "Page {at + 1}".pad_start(columns.page_width() - title.size)
-    text.add("{title}{number}\n\n{column_names}\n{rule}\n")
-    if at > 0 {
-      text.add("{columns.figures_line("Brought forward", page.brought_forward)}\n")
+    invariant if at == 0 {
+      text.is_empty()
+    } else {
+      printed_pages(text).size == at and every done in 0..at {
+        shows_page(
+          printed_pages(text)[done],
+          pages[done],
+          done == 0,
+          done + 1 == pages.size,
+          columns,
+        )
+      }
     }
 
-    for row in page.rows { text.add("{columns.row_line(row)}\n") }
-    text.add("{rule}\n")
-    if at + 1 < pages.size {
-      text.add("{columns.figures_line("Carried forward", page.carried_forward)}\n{form_feed}")
-    } else {
-      text.add("END OF REPORT\n")
-    }
+    sheet = page_text(columns.page_lines(month, page, at + 1, is_last: at + 1 == pages.size))
+    proof adds_page(text, sheet)
+    if at > 0 { text.add(form_feed) }
+    text.add(sheet)
   }
 
   text

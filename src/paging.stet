@@ -6,8 +6,8 @@ import ./outline {
 }
 import ./reading { Entry, entries, open_below }
 
-const header_lines = 4  // The title, a blank line, the columns' names and a rule.
-const footer_lines = 2  // A rule, and the carried-forward line or the end of the report.
+pub const header_lines = 4  // The title, a blank line, the columns' names and a rule.
+pub const footer_lines = 2  // A rule, and the carried-forward line or the end of the report.
 
 // The shortest page has room for its brought-forward line and the tallest block.
 pub const min_page_length = header_lines + 1 + max_block_lines + footer_lines

@@ -33,3 +33,25 @@ proof fn fits_by_width(figures: Figures) {
   width_with_commas(cents.abs() / 100)
   digit_limits(cents.abs() / 100)
 }
+
+proof fn adds_line(text: [u8], line: [u8], lines: [[u8]]) {
+  require text.parts('\n') == lines + [""], is_one_line(line)
+  claim (text + line + "\n").parts('\n') == lines + [line, ""]
+
+  parts_join(line, '\n', "")
+  if text.size > 0 {
+    parts_rejoin(text, lines + [""], "\n")
+    spec above = text[..text.size - 1]
+    prove text == above + "\n"
+    parts_join(above, '\n', "")
+    parts_join(above, '\n', line + "\n")
+  }
+}
+
+proof fn adds_page(text: [u8], sheet: [u8]) {
+  require not sheet.has('\u{c}')
+  claim printed_pages(sheet) == [lines_on(sheet)]
+  claim printed_pages(text + "\u{c}" + sheet) == printed_pages(text) + [lines_on(sheet)]
+
+  parts_join(text, '\u{c}', sheet)
+}
