@@ -54,7 +54,7 @@ spec fn open_at_foot(pages: [Page]) -> [Group] {
   open_below([], page.rows)
 }
 
-spec fn ends_with_figures(page: Page) -> Bool {
+pub spec fn ends_with_figures(page: Page) -> Bool {
   page.rows.size > 0 and has_figures(page.rows[page.rows.size - 1])
 }
 

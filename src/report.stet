@@ -1,7 +1,9 @@
 // Writes a report, and has the older module check it.
+part proofs/report
+
 import time
 import ./compare
-import ./layout { Columns }
+import ./layout { Columns, printed_pages }
 import ./legacy { Legacy }
 import ./outline
 import ./paging { Page, PageLength, entries_on }
@@ -26,7 +28,41 @@ spec fn account_for(pages: [Page], sales: [Sale]) -> Bool {
     and totals_each_once(listed, sales)
 }
 
+// Whether the line above a page's footer is a sale or a total, and so not a heading or a blank.
+spec fn ends_below_its_headings(lines: [[u8]]) -> Bool {
+  lines.size >= 3 and is_sale_or_total(lines[lines.size - 3])
+}
+
+spec fn is_sale_or_total(line: [u8]) -> Bool {
+  line.starts_with("      ")
+    or line.starts_with("    Total for ")
+    or line.starts_with("  Total for ")
+    or line.starts_with("Total for ")
+    or line.starts_with("GRAND TOTAL")
+}
+
+// Whether a page's last line and the next one's fifth differ only in their first word.
+spec fn carries_to(lines: [[u8]], next: [[u8]]) -> Bool {
+  foot = lines.last() else return false
+  foot.starts_with("Carried forward")
+    and next.size > 4
+    and next[4] == "Brought forward" + foot[15..]
+}
+
 pub fn write(month: time.YearMonth, sales: [Sale], page_length: PageLength) -> Report {
+  // In the text itself, no page is longer than the paper, and none strands a heading.
+  claim if succeeds {
+    every lines in printed_pages(result.text) {
+      lines.size <= page_length and ends_below_its_headings(lines)
+    }
+  }
+
+  // What a page carries forward, the next one brings forward.
+  claim if succeeds {
+    printed = printed_pages(result.text)
+    every at in 1..printed.size { carries_to(printed[at - 1], printed[at]) }
+  }
+
   // The text shows pages of this length that account for the sales, in whatever order those came.
   claim if succeeds {
     any paging.paginate(_, length) returned pages {
@@ -58,6 +94,7 @@ pub fn write(month: time.YearMonth, sales: [Sale], page_length: PageLength) -> R
   proof reading.order_is_ignored(entries_on(pages), ordered, sales)
   columns = Columns.fitting(pages)
   text = layout.render(month, pages, columns)
+  proof text_keeps_the_rules(printed_pages(text), pages, columns, page_length)
 
   // The old printer gets the sales unsorted, so that their order is checked too.
   restored_figures =
