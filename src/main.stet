@@ -55,9 +55,20 @@ fn log_summary(written: Report, sale_count: Int) {
 }
 
 fn run(options: Options) {
-  // The only text that's printed is a report that passed its checks.
+  // The only text that's printed is a report that passed its checks, of all the sales that were
+  // read, with the month and the page length that were asked for.
   claim before io.write_stdout(bytes) {
-    any report.write(_, _, _) returned checked { bytes == checked.text.bytes }
+    any report.write(month, listed, page_length) returned checked {
+      bytes == checked.text.bytes
+        and month == options.month
+        and page_length == options.page_length
+        and any read_sales(_) returned all_read { listed == all_read }
+    }
+  }
+
+  // It only succeeds if that was printed, once and in full.
+  claim if succeeds {
+    io.write_stdout.calls.size == 1 and io.write_stdout returned _
   }
 
   claim never uses Stdout except [io.write_stdout]
@@ -81,6 +92,9 @@ fn run(options: Options) {
 }
 
 fn main() -> u8 {
+  // Nothing else is printed, apart from the help.
+  claim never uses Stdout except [run, cli.read, cli.report]
+
   options = cli.read<Options>("salesreport") catch e { return cli.report(e) }
   run(options) catch e {
     return io.report(e.problem.exit_code, "salesreport: {e.message}")

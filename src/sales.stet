@@ -44,6 +44,12 @@ pub WrongMonth is Shown {
 }
 
 pub fn parse(text: Str, month: time.YearMonth) -> List<Sale> {
+  claim if succeeds {
+    every sale in result {
+      sale.date.year == month.year and sale.date.month == month.month
+    }
+  }
+
   var reader = csv.named_reader(text, ','), sales = List<Sale>()
 
   // Without this, an empty file would pass for a month with no sales.
