@@ -20,6 +20,24 @@ test "the largest figures pass both checks" {
   expect write(december, sales, Int.max_value()).restored_figures == 14
 }
 
+test "a figure that's just too wide is restored, and one that just fits is left alone" {
+  (widest, too_wide) = each(
+    ("9999999,1", "10000000,1"),
+    ("-999999,1", "-1000000,1"),
+    ("1,999999999.99", "1,1000000000.00"),
+    ("1,-99999999.99", "1,-100000000.00"),
+  )
+  expect write(december, from_csv("N,B,P,2026-12-01,A,{widest}"), 60).restored_figures == 0
+
+  // The sale and its four totals.
+  expect write(december, from_csv("N,B,P,2026-12-01,A,{too_wide}"), 60).restored_figures == 5
+}
+
+test "an amount that's only too wide where it's carried forward is restored" {
+  sales = from_csv("N,B,P,2026-12-01,A,1,-60000000\n".repeat(2) + "N,B,P,2026-12-02,A,1,60000000")
+  expect write(december, sales, 12).restored_figures == 2
+}
+
 test "a month with no sales is one page" { expect write(december, [], 12).page_count == 1 }
 
 test "damaged input is either refused as it's read, or reported in full" (position: u16, byte: u8) {

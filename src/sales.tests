@@ -1,4 +1,4 @@
-import ./samples { december, from_csv }
+import ./samples { Sample, december, from_csv }
 
 test "columns are found by name, and cells are trimmed" {
   text = """
@@ -16,6 +16,25 @@ test "columns are found by name, and cells are trimmed" {
   }
 
   expect parse(text, december) == [expected]
+}
+
+fn csv_row(sale: Sale) -> Text {
+  names = [sale.region, sale.branch, sale.product].map(name => quoted(name)).join(",")
+  "{names},{sale.date},{quoted(sale.invoice)},{sale.quantity},{sale.amount.text()}\n"
+}
+
+fn quoted(name: Str) -> Text { "\"{name.replace("\"", "\"\"")}\"" }
+
+// Every later proof and check starts from what was read, so none would miss a sale that's lost
+// here.
+test "each row is read as one sale, even if it repeats" (drawn: List<Sample>, odd: Sale) {
+  written = samples.of_any_size(drawn) + [Sale { ..odd, date: december.last_day() }]
+  expect from_csv(written.map(sale => csv_row(sale)).join("")) == written
+}
+
+test "a row that could be misread is refused" {
+  row = each("N,B,P,2026-12-01,A,1,1,234.50", "N,B,P,2026-12-01,A,1", "N,B,P,2026-12-01,\"A,1,1")
+  expect from_csv("{row}\nN,B,P,2026-12-01,B,1,1\n") fails csv.ParseError { line: 2, .. }
 }
 
 test "a name that would break the layout is refused" {
