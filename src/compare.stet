@@ -61,12 +61,9 @@ pub fn restored_figures(new_report: Str, old_report: Str, columns: Columns) -> I
 
   new_lines = new_report.split('\n').list()
   old_lines = old_report.split('\n').list()
-  prove new_lines.size == new_report.bytes.parts('\n').size
-    and old_lines.size == old_report.bytes.parts('\n').size
   var restored = 0, first_changed: Int? = none
   for at in 0..max(new_lines.size, old_lines.size) {
     invariant at <= new_lines.size and at <= old_lines.size
-    invariant every done in 0..at { is_faithful(new_lines[done].bytes, old_lines[done].bytes) }
 
     (some(new_line), some(old_line)) =
       (new_lines.get(at), old_lines.get(at)) else fail mismatch(at, new_lines, old_lines)
@@ -122,10 +119,6 @@ fn is_stretched(new_line: [u8], old_line: [u8], at: Size, mark: u8, count: Int) 
   prove if new_line.size == old_line.size + count {
     new_line == new_line[..at] + new_line[at..at + count] + new_line[at + count..]
       and old_line == old_line[..at] + old_line[at..]
-  }
-
-  prove if new_line.size == old_line.size + count and is_all(new_line[at..at + count], ' ') {
-    unspaced(new_line[at..at + count]).is_empty()
   }
 
   new_line.size == old_line.size + count

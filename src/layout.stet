@@ -63,9 +63,7 @@ pub fn Columns.fitting(pages: [Page]) -> Columns {
   claim result.quantity >= usual_columns.quantity and result.amount >= usual_columns.amount
 
   var columns = usual_columns
-  for at, page in pages {
-    invariant (columns == usual_columns) == figures_fit(pages[..at])
-
+  for page in pages {
     columns.widen_for(page.carried_forward)
     spec was_usual = columns == usual_columns
     for done, row in page.rows {
@@ -262,8 +260,8 @@ fn page_text(lines: [Text]) -> Text {
 
   var text = ""
   for at, line in lines {
+    // Each line that's added is one more line of the text, since none holds a line feed.
     invariant text.bytes.parts('\n') == lines[..at] + [""]
-    invariant not text.has('\u{c}')
 
     proof adds_line(text, line, lines[..at])
     text.add(line)
@@ -298,7 +296,6 @@ pub fn render(month: time.YearMonth, pages: [Page], columns: Columns) -> Text {
     }
 
     sheet = page_text(columns.page_lines(month, page, at + 1, is_last: at + 1 == pages.size))
-    proof adds_page(text, sheet)
     if at > 0 { text.add(form_feed) }
     text.add(sheet)
   }

@@ -91,6 +91,10 @@ pub spec fn is_chained(blocks: [Block]) -> Bool {
 fn sale_rows(sale: Sale, open_before: Depth, product_total: Figures?) -> List<Row> {
   claim are_sale_rows(result, sale, open_before, product_total)
 
+  // They meet a Block's claims.
+  claim 0 < result.size <= max_block_lines - open_before and has_figures(result[result.size - 1])
+  claim every row in result { row is not :repeated_heading(_) | :gap }
+
   groups = groups_of(sale)
   var rows = List<Row>()
   for depth in open_before..levels {

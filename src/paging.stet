@@ -77,7 +77,6 @@ fn Page.continuation(self, block: Block) -> Page {
   claim open_below([], result.rows) == block.open_groups and entries([], result.rows).is_empty()
 
   rows = block.open_groups.map(group => Row.repeated_heading(group))
-  proof repeated_headings_reopen(rows, block.open_groups)
   Page { brought_forward: @carried_forward, rows, carried_forward: @carried_forward }
 }
 

@@ -14,10 +14,7 @@ proof fn width_with_commas(n: Int) {
   spec digits = decimal(n.abs()).size
   claim decimal_with_commas(n).size == Int(n < 0) + digits + (digits - 1) / 3
 
-  if n.abs() >= 1000 {
-    width_with_commas(n.abs() / 1000)
-    prove decimal(n.abs())[..digits - 3] == decimal(n.abs() / 1000)
-  }
+  if n.abs() >= 1000 { width_with_commas(n.abs() / 1000) }
 }
 
 // The limits in `fits` are exactly those of the usual widths.
@@ -30,7 +27,7 @@ proof fn fits_by_width(figures: Figures) {
   spec cents: Int = figures.cents
   width_with_commas(quantity)
   digit_limits(quantity.abs())
-  width_with_commas(cents.abs() / 100)
+  width_with_commas(cents.abs() / 100)  // The whole units are written as a quantity is.
   digit_limits(cents.abs() / 100)
 }
 
@@ -38,20 +35,9 @@ proof fn adds_line(text: [u8], line: [u8], lines: [[u8]]) {
   require text.parts('\n') == lines + [""], is_one_line(line)
   claim (text + line + "\n").parts('\n') == lines + [line, ""]
 
-  parts_join(line, '\n', "")
   if text.size > 0 {
-    parts_rejoin(text, lines + [""], "\n")
     spec above = text[..text.size - 1]
     prove text == above + "\n"
-    parts_join(above, '\n', "")
     parts_join(above, '\n', line + "\n")
   }
-}
-
-proof fn adds_page(text: [u8], sheet: [u8]) {
-  require not sheet.has('\u{c}')
-  claim printed_pages(sheet) == [lines_on(sheet)]
-  claim printed_pages(text + "\u{c}" + sheet) == printed_pages(text) + [lines_on(sheet)]
-
-  parts_join(text, '\u{c}', sheet)
 }

@@ -18,5 +18,4 @@ proof fn ascii_byte_is_a_char(text: [u8], at: Int) {
   claim utf8_chars(text).has(Int(text[at]))
 
   utf8_chars_cut(text, at)
-  prove utf8_chars(text[at..])[0] == text[at]
 }
