@@ -25,6 +25,7 @@
 - Identical rows are separate sales, and an invoice may appear on several.
 - Cells are trimmed, and unknown columns are ignored. A name or an invoice can't be blank or hold
   control characters. An amount with a fraction of a cent is refused, and never rounded.
+- A row with more or fewer cells than the header is refused, as when `1,234.50` isn't in quotes.
 - A sale's quantity and its cents must each fit in a signed 64-bit integer. Totals may be larger.
 - A file with only a header gives one page with a grand total of zero. An empty file is refused.
 - A product's subtotal stays on the page of its last sale. Other totals may start a page, below the

@@ -26,7 +26,8 @@ is CSV in UTF-8, where a refund has negative figures:
 
 The report differs from the old one only if a figure is wider than its column, which holds
 `9,999,999` or `999,999,999.99`. The old printer shows asterisks there, and this one widens the
-column. The comparison then ignores spacing, the length of rules and the starred figures.
+column. The comparison then allows just the added width, and a figure in place of a column of
+asterisks if that figure is too wide for it.
 
 | Exit code | Meaning |
 |-|-|
@@ -39,16 +40,37 @@ column. The comparison then ignores spacing, the length of rules and the starred
 A million sales take about 25 seconds, and over a gigabyte of memory.
 
 ## How sure it is
-**Proved,** of the pages before they're turned into text:
+**Proved,** of any report that's printed, for the sales that were read:
+- Each sale is on it once, with its date, invoice and figures, below its own region, branch and
+  product on the same page. There are no other sales.
+- Each region, branch and product has one subtotal, which is the sum of all of its sales, in
+  quantity and amount. The grand total is the sum of every sale.
+- Each page after the first begins by repeating the headings of just the groups that are still open.
 - No page ends with a heading, whether new or repeated.
-- Each page brings forward exactly what the page before it carried forward. That amount starts at
-  zero, and grows by exactly the sales on each page.
-- Each page's rows leave room for its header and footer within the page length.
+- Each page brings forward exactly what the page before it carried forward, which is the quantity
+  and the amount of the sales printed so far.
+- No page has more lines than the page length, counting its header and footer.
+- Figures are written in full, to the cent. The columns are widened only if a sale, a total or a
+  figure carried forward is outside `-999,999` to `9,999,999`, or `-99,999,999.99` to
+  `999,999,999.99`.
+- Every sale is from the month that was asked for.
+
+These reach the text itself, split at its line feeds and form feeds. They don't cover the wording of
+a page's header, its rules, the name in a subtotal's label, the words Region, Branch and Product,
+the order of a product's sales, blank lines, or that a page is filled before it breaks. Those are
+left to the comparison below. [src/reading.stet](src/reading.stet) defines what the rows mean.
 
 **Checked on every run,** with a proof that no report is printed without these checks:
-- The report is the old printer's, byte for byte, unless the command says that figures were too wide.
+- If its figures fit, the report is the old printer's, byte for byte.
+- If they don't, it has the same number of lines and the same headings on the same lines. Any other
+  line differs only in spacing, unless it's a rule or the old line has asterisks.
 - The extractor accepts the report, and finds each sale that was read, once, and nothing else.
 
-**Only tested:** reading the CSV, turning pages into text, the looser comparison of a widened report,
-that valid sales always pass the checks, and all of the Python. Subtotals aren't proved, but the
-extractor adds each one up again on every run.
+**Only tested:**
+- Reading the CSV. Every proof and check starts from the sales that it gives.
+- That a widened report's rules, spacing and starred lines differ by no more than the added width
+  and the restored figures.
+- That valid sales always pass the checks, and never cause a panic. The proofs would still hold if
+  the command refused them.
+- The exit codes and the messages.
+- All of the Python, and the conversion of sales to and from it.
