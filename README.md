@@ -62,8 +62,8 @@ left to the comparison below. [src/reading.stet](src/reading.stet) defines what 
 
 **Checked on every run,** with a proof that no report is printed without these checks:
 - If its figures fit, the report is the old printer's, byte for byte.
-- If they don't, it has the same number of lines and the same headings on the same lines. Any other
-  line differs only in spacing, unless it's a rule or the old line has asterisks.
+- If they don't, it has as many lines, and each of the old headings is unchanged and on the same
+  line. Any other line differs only in spacing, unless the old one is a rule or has asterisks.
 - The extractor accepts the report, and finds each sale that was read, once, and nothing else.
 
 **Only tested:**

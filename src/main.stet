@@ -33,6 +33,11 @@ table Problem      | exit_code: u8 {
 type Failure { problem: Problem, message: LogLine }
 
 fn read_sales(options: Options) -> List<Sale> {
+  // It returns all that was parsed, for the month that was asked for.
+  claim if succeeds {
+    any sales.parse(_, month) returned parsed { month == options.month and result == parsed }
+  }
+
   bytes = io.reader_or_stdin(options.file?.path()).read_all() catch e {
     fail Failure { problem: :unreadable_input, message: "{e}" }
   }
