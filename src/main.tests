@@ -39,6 +39,21 @@ test "a total that doesn't fit is printed in full, with a notice" with scenarios
   })
 }
 
+test "a no-break space after a name doesn't split its subtotal" with scenarios {
+  input = header + north + north.replace("North", "North\u{a0}")
+  with_tool(() => {
+    expect run_command("--month 2026-12", input: input).stdout
+      == Legacy.print_report(december, from_csv(north + north), 60)
+  })
+}
+
+test "a name that's only a no-break space is blank" with scenarios {
+  with_tool(() => {
+    expect run_command("--month 2026-12", input: header + north.replace("Leeds", "\u{a0}"))
+      == refusal(1, "branch: can't be blank or hold control characters, on line 2")
+  })
+}
+
 test "bad input and bad options print no report" with scenarios {
   with_tool(() => {
     expect run_command("--month 2026-11 sales.csv")
