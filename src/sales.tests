@@ -42,6 +42,43 @@ test "a name that would break the layout is refused" {
   expect from_csv("N,\"{name}\",P,2026-12-01,A,1,1") fails csv.RecordError { column: "branch", .. }
 }
 
+// A tab, each of Unicode's spaces, the zero-width space, the word joiner and the byte-order mark.
+const unseen = "\t \u{a0}\u{1680}\u{2000}\u{2001}\u{2002}\u{2003}\u{2004}\u{2005}\u{2006}\u{2007}"
+  + "\u{2008}\u{2009}\u{200a}\u{202f}\u{205f}\u{3000}\u{200b}\u{2060}\u{feff}"
+
+fn padding(picks: [u8]) -> Text {
+  chars = unseen.char_list()
+  picks.map(pick => "{chars[Int(pick) % chars.size]}").join("")
+}
+
+test "what can't be seen around a name never makes it another name" (
+  drawn: Sample,
+  before: List<u8>,
+  after: List<u8>,
+) {
+  sale = samples.of_any_size([drawn])[0]
+  names = [sale.region, sale.branch, sale.product, sale.invoice]
+  cells = names.map(name => quoted(padding(before) + name + padding(after)))
+  row = "{cells[..3].join(",")},{sale.date},{cells[3]},{sale.quantity},{sale.amount.text()}"
+  expect from_csv(row) == [sale]
+}
+
+test "a name with nothing to see is refused" (before: List<u8>, after: List<u8>) {
+  (column, cell) = each(("region", "N"), ("branch", "B"), ("product", "P"), ("invoice", "A"))
+  name = padding(before) + each("", "\u{200d}", "\u{ad}", "\u{3164}") + padding(after)
+  _ = from_csv("N,B,P,2026-12-01,A,1,1".replace(cell, name)) catch csv.RecordError(refusal) {
+    expect refusal.column == column and refusal.line == 2
+    return
+  }
+
+  panic("a blank {column} was accepted")
+}
+
+test "the spaces inside a name are kept, and so is a mark that shapes its last letter" {
+  name = each("Le\u{a0}Mans", "a  b", "കണ്ണൂര്\u{200d}", "\u{2764}\u{fe0f}")
+  expect from_csv("N,{name},P,2026-12-01,A,1,1")[0].branch == name
+}
+
 test "an amount is never rounded" {
   amount = each("1.005", "92233720368547758.08", "", "ten")
   expect from_csv("N,B,P,2026-12-01,A,1,{amount}") fails csv.RecordError { column: "amount", .. }
