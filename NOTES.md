@@ -23,8 +23,9 @@
 - Groups are ordered by code point, so "Z" comes before "a", and "north" isn't "North". A product's
   sales are ordered by date, and ties keep the file's order.
 - Identical rows are separate sales, and an invoice may appear on several.
-- Cells are trimmed, and unknown columns are ignored. A name or an invoice can't be blank or hold
-  control characters. An amount with a fraction of a cent is refused, and never rounded.
+- Cells are trimmed of spaces and tabs, and unknown columns are ignored. A name or an invoice is also
+  trimmed of Unicode's other spaces, including those of no width. It has to hold something visible,
+  and no control characters. An amount with a fraction of a cent is refused, and never rounded.
 - A row with more or fewer cells than the header is refused, as when `1,234.50` isn't in quotes.
 - A sale's quantity and its cents must each fit in a signed 64-bit integer. Totals may be larger.
 - A file with only a header gives one page with a grand total of zero. An empty file is refused.

@@ -3,15 +3,26 @@ part proofs/sales
 
 import csv
 import time
+import unicode
 
 pub type Money = Decimal(2)
 
-// A line break or a form feed in a name would forge a line or a page, and a space at its end
-// couldn't be told from a column's padding.
-pub type Name = Text where is_name(it), "can't be blank or hold control characters"
+// A line break or a form feed in a name would forge a line or a page, and padding at either end
+// would make a second group that looks just like the first.
+pub type Name = Text where is_name(it)
 
 fn is_name(text: Str) -> Bool {
-  not text.is_empty() and text.trim() == text and not text.chars.any(c => c.is_unsafe_to_print())
+  text.chars.any(c => not c.is_space() and not unicode.is_default_ignorable(c))
+    and unpadded(text) == text
+    and not text.chars.any(c => c.is_unsafe_to_print())
+}
+
+fn unpadded(text: Str) -> Str { unicode.trim_where(text, c => is_padding(c)) }
+
+// A tab or a space of any width, even none. Other invisible characters may shape a name's last
+// letter, and a line break is left in to be refused.
+fn is_padding(c: Char) -> Bool {
+  c is '\t' | '\u{200b}' | '\u{2060}' | '\u{feff}' or (c.is_space() and not c.is_unsafe_to_print())
 }
 
 pub spec fn is_one_line(text: [u8]) -> Bool {
@@ -29,7 +40,35 @@ pub data Sale {
   amount: Money,
 }
 
-Sale is csv.Csv
+// A sale as it's written in the file. The CSV reader only trims ASCII spaces and tabs.
+data SaleRow {
+  region: Text,
+  branch: Text,
+  product: Text,
+  date: time.Date,
+  invoice: Text,
+  quantity: Int,
+  amount: Money,
+}
+
+SaleRow is csv.Csv
+
+fn SaleRow.to_sale(self, line: Int) -> Sale {
+  Sale {
+    region: read_name(@region, "region", line),
+    branch: read_name(@branch, "branch", line),
+    product: read_name(@product, "product", line),
+    date: @date,
+    invoice: read_name(@invoice, "invoice", line),
+    quantity: @quantity,
+    amount: @amount,
+  }
+}
+
+fn read_name(cell: Str, column: Str, line: Int) -> Name {
+  Name.of(unpadded(cell))
+    else fail csv.RecordError { column, line, message: "can't be blank or hold control characters" }
+}
 
 pub data MissingColumn { name: Text }
 
@@ -53,12 +92,12 @@ pub fn parse(text: Str, month: time.YearMonth) -> List<Sale> {
   var reader = csv.named_reader(text, ','), sales = List<Sale>()
 
   // Without this, an empty file would pass for a month with no sales.
-  for name in csv.column_names<Sale>() {
+  for name in csv.column_names<SaleRow>() {
     if not reader.names.any(column => column.trim() == name) { fail MissingColumn { name } }
   }
 
   while reader.next() {
-    sale = reader.decode<Sale>(csv.RecordOptions { trim_cells: true })
+    sale = reader.decode<SaleRow>(csv.RecordOptions { trim_cells: true }).to_sale(reader.line)
     if sale.date.year != month.year or sale.date.month != month.month {
       fail WrongMonth { line: reader.line, date: sale.date, month }
     }
