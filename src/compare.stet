@@ -39,6 +39,14 @@ spec fn is_faithful(new_line: [u8], old_line: [u8]) -> Bool {
   old_line.starts_with("-") or old_line.has('*') or unspaced(new_line) == unspaced(old_line)
 }
 
+// No line is added, lost or moved, so the pages break in the same places.
+pub spec fn has_same_lines(new_report: [u8], old_report: [u8]) -> Bool {
+  new_lines = new_report.parts('\n')
+  old_lines = old_report.parts('\n')
+  new_lines.size == old_lines.size
+    and every at, old_line in old_lines { is_faithful(new_lines[at], old_line) }
+}
+
 // Returns how many figures the new report shows where the old one has asterisks. If there are any,
 // its columns, rules and titles are wider by just what `columns` adds, and nothing else differs.
 pub fn restored_figures(new_report: Str, old_report: Str, columns: Columns) -> Int {
@@ -49,13 +57,7 @@ pub fn restored_figures(new_report: Str, old_report: Str, columns: Columns) -> I
   // With the old printer's own widths, nothing is excused.
   claim if succeeds and columns == old_columns { new_report == old_report }
 
-  // No line is added, lost or moved, so the pages break in the same places.
-  claim if succeeds {
-    new_parts = new_report.bytes.parts('\n')
-    old_parts = old_report.bytes.parts('\n')
-    new_parts.size == old_parts.size
-      and every at, old_line in old_parts { is_faithful(new_parts[at], old_line) }
-  }
+  claim if succeeds { has_same_lines(new_report, old_report) }
 
   if new_report == old_report { return 0 }
 

@@ -89,6 +89,16 @@ pub fn write(month: time.YearMonth, sales: [Sale], page_length: PageLength) -> R
     Legacy.print_report(month, sales, page_length) returned result.text
   }
 
+  // Even if it's widened, it has the lines that the old printer gave for the same request.
+  claim if succeeds {
+    any Legacy.print_report(old_month, old_sales, old_length) returned old_text {
+      old_month == month
+        and old_sales == sales
+        and old_length == page_length
+        and compare.has_same_lines(result.text, old_text)
+    }
+  }
+
   ordered = in_report_order(sales)
   pages = paging.paginate(outline.blocks(ordered), page_length)
   proof reading.order_is_ignored(entries_on(pages), ordered, sales)
