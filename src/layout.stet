@@ -107,10 +107,9 @@ pub spec fn shows_row(line: [u8], row: Row, columns: Columns) -> Bool {
     :heading(group) => line == margin(group) + group.level.title + ": " + group.name
     :repeated_heading(group) =>
       line == margin(group) + group.level.title + " (continued): " + group.name
-    :sale(sale) => line.starts_with("      " + time.date_text(sale.date) + "  " + sale.invoice)
-      and line.ends_with(
-        cells(Figures { quantity: sale.quantity, cents: sale.amount.units }, columns)
-      )
+    :sale(sale) => line
+      == ("      " + time.date_text(sale.date) + "  " + sale.invoice).pad_end(45, ' ')
+        + cells(Figures { quantity: sale.quantity, cents: sale.amount.units }, columns)
     :subtotal(group, figures) =>
       line.starts_with(margin(group) + "Total for ") and line.ends_with(cells(figures, columns))
     :grand_total(figures) =>
