@@ -100,6 +100,10 @@ fn main() -> u8 {
   // Nothing else is printed, apart from the help.
   claim never uses Stdout except [run, cli.read, cli.report]
 
+  // The command runs at most once, with the options as they were given.
+  claim before run(used) { cli.read<Options> returned used }
+  claim run.calls.size <= 1
+
   options = cli.read<Options>("salesreport") catch e { return cli.report(e) }
   run(options) catch e {
     return io.report(e.problem.exit_code, "salesreport: {e.message}")
