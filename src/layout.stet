@@ -43,6 +43,37 @@ spec fn written_amount(cents: Int) -> [u8] {
   }
 }
 
+spec fn has_room(columns: Columns, figures: Figures) -> Bool {
+  decimal_with_commas(figures.quantity).size <= columns.quantity
+    and written_amount(figures.cents).size <= columns.amount
+}
+
+spec fn has_room_for_row(columns: Columns, row: Row) -> Bool {
+  match row {
+    :sale(sale) => has_room(columns, Figures { quantity: sale.quantity, cents: sale.amount.units })
+    :subtotal(_, figures) | :grand_total(figures) => has_room(columns, figures)
+    :heading(_) | :repeated_heading(_) | :gap => true
+  }
+}
+
+spec fn has_room_for_page(columns: Columns, page: Page) -> Bool {
+  has_room(columns, page.carried_forward)
+    and every row in page.rows { has_room_for_row(columns, row) }
+}
+
+spec fn is_within(inner: Columns, outer: Columns) -> Bool {
+  inner.quantity <= outer.quantity and inner.amount <= outer.amount
+}
+
+// Whether these are the narrowest columns, from the usual ones up, with room for every figure.
+spec fn are_narrowest(columns: Columns, pages: [Page]) -> Bool {
+  every other: Columns {
+    is_within(columns, other)
+      == (is_within(usual_columns, other)
+        and every page in pages { has_room_for_page(other, page) })
+  }
+}
+
 fn quantity_text(figures: Figures) -> Text {
   claim result == decimal_with_commas(figures.quantity)
 
@@ -61,14 +92,24 @@ fn amount_text(figures: Figures) -> Text {
 pub fn Columns.fitting(pages: [Page]) -> Columns {
   claim (result == usual_columns) == figures_fit(pages)
   claim result.quantity >= usual_columns.quantity and result.amount >= usual_columns.amount
+  claim are_narrowest(result, pages)
 
   var columns = usual_columns
-  for page in pages {
+  for at, page in pages {
+    invariant are_narrowest(columns, pages[..at])
+
+    spec before_page = columns
     columns.widen_for(page.carried_forward)
     spec was_usual = columns == usual_columns
     for done, row in page.rows {
       invariant (columns == usual_columns)
         == (was_usual and every seen in page.rows[..done] { row_fits(seen) })
+      invariant every other: Columns {
+        is_within(columns, other)
+          == (is_within(before_page, other)
+            and has_room(other, page.carried_forward)
+            and every seen in page.rows[..done] { has_room_for_row(other, seen) })
+      }
 
       match row {
         :sale(sale) => columns.widen_for(Figures.of_sale(sale))
@@ -82,8 +123,9 @@ pub fn Columns.fitting(pages: [Page]) -> Columns {
 }
 
 fn Columns.widen_for(edit self, figures: Figures) {
-  claim @quantity >= old @quantity and @amount >= old @amount
   claim if old self == usual_columns { (self == usual_columns) == fits(figures) }
+  claim @quantity == max(old @quantity, decimal_with_commas(figures.quantity).size)
+  claim @amount == max(old @amount, written_amount(figures.cents).size)
 
   proof fits_by_width(figures)
   @quantity = max(@quantity, quantity_text(figures).size)
