@@ -8,6 +8,11 @@
   every page, and says so. The extractor reads that, but the lines may be too long for the paper.
 - **Should a sale from another month be left out?** For now it's refused, so that a mistyped date
   can't quietly drop a sale.
+- **Are names that look alike the same group?** For now they aren't, if they differ in case, in how
+  an accent is encoded, or in a space inside them. Each gets its own heading and subtotal. They could
+  be merged, or refused.
+- **Does the export come with a count or a control total?** Without one, a file that's cut short at
+  the end of a row, or inside its last amount, gives a report that passes every check.
 
 ## Rules that must always hold
 1. A heading is never stranded at the foot of a page.
@@ -26,6 +31,7 @@
 - Cells are trimmed of spaces and tabs, and unknown columns are ignored. A name or an invoice is also
   trimmed of Unicode's other spaces, including those of no width. It has to hold something visible,
   and no control characters. An amount with a fraction of a cent is refused, and never rounded.
+- A header that repeats a name is refused, even an unknown one. Several columns may have no name.
 - A row with more or fewer cells than the header is refused, as when `1,234.50` isn't in quotes.
 - A sale's quantity and its cents must each fit in a signed 64-bit integer. Totals may be larger.
 - A file with only a header gives one page with a grand total of zero. An empty file is refused.

@@ -36,6 +36,7 @@ asterisks if that figure is too wide for it.
 | 2 | An option is wrong, or the input can't be read |
 | 3 | The output is incomplete |
 | 4 | The old printer or the extractor disagreed, so nothing was printed |
+| 101 | The command or the Python crashed, as when Python runs out of memory |
 
 A million sales take about 25 seconds, and over a gigabyte of memory.
 
@@ -52,7 +53,7 @@ A million sales take about 25 seconds, and over a gigabyte of memory.
 - No page has more lines than the page length, counting its header and footer.
 - Figures are written in full, to the cent. The columns are widened only if a sale, a total or a
   figure carried forward is outside `-999,999` to `9,999,999`, or `-99,999,999.99` to
-  `999,999,999.99`.
+  `999,999,999.99`. Each column is then just wide enough for its own figures.
 - Every sale is from the month that was asked for.
 
 These reach the text itself, split at its line feeds and form feeds. They don't cover the wording of
@@ -69,7 +70,8 @@ left to the comparison below. [src/reading.stet](src/reading.stet) defines what 
 **Only tested:**
 - Reading the CSV. Every proof and check starts from the sales that it gives.
 - That a widened report's rules, spacing and starred lines differ by no more than the added width
-  and the restored figures.
+  and the restored figures. [test/widened.py](test/widened.py) compares it with what the old printer
+  gives when its columns are as wide.
 - That valid sales always pass the checks, and never cause a panic. The proofs would still hold if
   the command refused them.
 - The exit codes and the messages.

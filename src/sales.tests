@@ -37,6 +37,17 @@ test "a row that could be misread is refused" {
   expect from_csv("{row}\nN,B,P,2026-12-01,B,1,1\n") fails csv.ParseError { line: 2, .. }
 }
 
+test "a header may not repeat a name, but may have several columns with none" {
+  header = samples.header.trim()
+  row = "N,B,P,2026-12-01,A,1,1,2,3"
+  expect parse("{header},note,{each("amount", "note")}\n{row}", december) fails csv.ParseError {
+    kind: :duplicate_column,
+    ..,
+  }
+
+  expect parse("{header},,\n{row}", december) == from_csv("N,B,P,2026-12-01,A,1,1")
+}
+
 test "a name that would break the layout is refused" {
   name = each("", " ", "a\nb", "a\u{c}b", "a\tb", "a\u{85}b", "a\u{2028}b")
   expect from_csv("N,\"{name}\",P,2026-12-01,A,1,1") fails csv.RecordError { column: "branch", .. }
