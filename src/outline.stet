@@ -127,7 +127,7 @@ pub fn blocks(sales: [Sale]) -> List<Block> {
   var blocks = List<Block>(), subtotals = [Figures {}; levels], grand_total = Figures {}
   for at, sale in sales {
     invariant outlines(blocks, sales, at, open_before_sale(sales, at))
-    invariant is_total(grand_total, [], sales[..at])
+    invariant is_total(grand_total, [], sales[..at])  // It sums the sales so far.
     invariant at == 0 or are_subtotals(subtotals, 0, sales[at - 1], sales[..at])
 
     groups = groups_of(sale)

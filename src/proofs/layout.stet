@@ -25,7 +25,7 @@ proof fn fits_by_width(figures: Figures) {
 
   spec quantity: Int = figures.quantity
   spec cents: Int = figures.cents
-  width_with_commas(quantity)
+  width_with_commas(quantity)  // Its width follows from how many digits it has.
   digit_limits(quantity.abs())
   width_with_commas(cents.abs() / 100)  // The whole units are written as a quantity is.
   digit_limits(cents.abs() / 100)
@@ -38,6 +38,6 @@ proof fn adds_line(text: [u8], line: [u8], lines: [[u8]]) {
   if text.size > 0 {
     spec above = text[..text.size - 1]
     prove text == above + "\n"
-    parts_join(above, '\n', line + "\n")
+    parts_join(above, '\n', line + "\n")  // The lines above the last line feed are unchanged.
   }
 }
