@@ -1,18 +1,7 @@
 # Notes
 
 ## Open questions
-- **Is this the real layout?** SPEC.md gives no sample, so the old module that was written for it,
-  legacy/sales_report.py, defines the layout. The CSV input was chosen here too.
-- **What should happen to a figure that doesn't fit its column?** The old printer fills the column
-  with asterisks, and the extractor then refuses the report. The command widens that column on
-  every page, and says so. The extractor reads that, but the lines may be too long for the paper.
-- **Should a sale from another month be left out?** For now it's refused, so that a mistyped date
-  can't quietly drop a sale.
-- **Are names that look alike the same group?** For now they aren't, if they differ in case, in how
-  an accent is encoded, or in a space inside them. Each gets its own heading and subtotal. They could
-  be merged, or refused.
-- **Does the export come with a count or a control total?** Without one, a file that's cut short at
-  the end of a row, or inside its last amount, gives a report that passes every check.
+None.
 
 ## Rules that must always hold
 1. A heading is never stranded at the foot of a page.
@@ -23,10 +12,15 @@
 5. Every subtotal is the sum of its group's sales.
 6. No page is longer than the paper.
 7. A report that hasn't passed the comparison and the extraction is never printed.
+8. No report is printed whose number of sales or grand total differs from a figure that the user
+   gave for it.
+9. When the user's figures agree, the report is byte for byte what it would be without them.
+10. Names that look alike are always warned of, and are never merged.
 
 ## Other rules
 - Groups are ordered by code point, so "Z" comes before "a", and "north" isn't "North". A product's
   sales are ordered by date, and ties keep the file's order.
+- A sale from another month is refused, and not left out.
 - Identical rows are separate sales, and an invoice may appear on several.
 - Cells are trimmed of spaces and tabs, and unknown columns are ignored. A name or an invoice is also
   trimmed of Unicode's other spaces, including those of no width. It has to hold something visible,
@@ -41,3 +35,16 @@
 - A page isn't padded to its length. A form feed goes between pages, and not after the last.
 - A subtotal's label is cut at 45 characters. Headings and invoices are never cut, so a long one
   makes its line longer. Widths count code points.
+- If `--expect-sales` or `--expect-amount` is given more than once, each of its figures has to agree.
+  Each figure that differs gets its own line, with the number of sales first. An invalid row is
+  reported in place of these.
+- Names are compared by Unicode's default, full case folding. So "Straße" looks like "STRASSE", but
+  Turkish "ı" doesn't look like "I". The invisible characters are Unicode's default ignorable ones.
+- Branches are only compared if their region is spelled exactly the same, and so for products.
+- In the warnings, sets of regions come first, then branches, then products. Within a level and
+  within a set they're in the report's order, and a set goes by its first name.
+- A warning's line number is where the group's earliest row in the file starts, whatever its date.
+  The header and blank lines count as lines.
+- A warning is never cut short. It writes an invisible character or an unusual space as `\u{a0}`,
+  and so too the accents of a name that isn't in composed form (NFC). A quote or a backslash in a
+  name gets a backslash before it.
