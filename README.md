@@ -29,10 +29,25 @@ The report differs from the old one only if a figure is wider than its column, w
 column. The comparison then allows just the added width, and a figure in place of a column of
 asterisks if that figure is too wide for it.
 
+### Catching a short export
+The export has no control total, so give either or both of these from the ledger. **Without them, a
+file that's cut short can't be noticed.** Only the amount catches a cut inside the last sale's amount.
+
+- `--expect-sales N` is the number of sales. Refunds and identical rows each count, and the header
+  and blank lines don't.
+- `--expect-amount AMOUNT` is the grand total, net of refunds. Write it as a sale's amount, such as
+  `1234.5` or `-51.44`, with no commas.
+
+If one differs from what was read, nothing is printed, and standard error names each that does:
+
+    salesreport: sales: expected 20,000, but found 19,000
+    salesreport: amount: expected 9,238,468.97, but found 8,770,832.43
+
+### Exit codes
 | Exit code | Meaning |
 |-|-|
 | 0 | The report was checked and printed |
-| 1 | The sales are invalid |
+| 1 | The sales are invalid, or differ from an expected figure |
 | 2 | An option is wrong, or the input can't be read |
 | 3 | The output is incomplete |
 | 4 | The old printer or the extractor disagreed, so nothing was printed |

@@ -80,7 +80,7 @@ fn quantity_text(figures: Figures) -> Text {
   figures.quantity.text().with_commas()
 }
 
-fn amount_text(figures: Figures) -> Text {
+pub fn amount_text(figures: Figures) -> Text {
   claim result == written_amount(figures.cents)
 
   sign = if figures.cents < 0 { "-" } else { "" }

@@ -1,13 +1,15 @@
-// salesreport --month YYYY-MM [--page-length LINES] [FILE]
+// salesreport --month YYYY-MM [--page-length LINES]
+//             [--expect-sales N] [--expect-amount AMOUNT] [FILE]
 import cli
 import io
 import system
 import time
 import ./compare
+import ./ledger { SaleCount }
 import ./legacy
 import ./paging { PageLength }
 import ./report { Report }
-import ./sales { Sale }
+import ./sales { Sale, WrittenAmount }
 
 // Python's dates have no year 0.
 type Month = time.YearMonth where it.year >= 1, "must be 0001-01 or later"
@@ -17,20 +19,30 @@ data Options {
   file: cli.File?,  // CSV with region, branch, product, date, invoice, quantity and amount
   month: Month,  // the month that the sales are from
   page_length: PageLength = 60,  // the most lines on a page
+
+  // These are lists so that a later figure can't cancel an earlier one.
+  expect_sales: List<SaleCount>,  // print nothing unless there are this many sales
+  // print nothing unless this is the grand total, net of refunds
+  expect_amount: List<WrittenAmount>,
 }
 
 Options is cli.Cli {
-  file as "FILE", month as "--month YYYY-MM", page_length as "--page-length LINES"
+  file as "FILE",
+  month as "--month YYYY-MM",
+  page_length as "--page-length LINES",
+  expect_sales as "--expect-sales N",
+  expect_amount as "--expect-amount AMOUNT"
 }
 
 table Problem      | exit_code: u8 {
   invalid_sales    | 1
+  unexpected_sales | 1
   unreadable_input | 2
   lost_output      | 3
   failed_check     | 4
 }
 
-type Failure { problem: Problem, message: LogLine }
+type Failure { problem: Problem, messages: List<LogLine> }
 
 fn read_sales(options: Options) -> List<Sale> {
   // It returns all that was parsed, for the month that was asked for.
@@ -39,13 +51,13 @@ fn read_sales(options: Options) -> List<Sale> {
   }
 
   bytes = io.reader_or_stdin(options.file?.path()).read_all() catch e {
-    fail Failure { problem: :unreadable_input, message: "{e}" }
+    fail Failure { problem: :unreadable_input, messages: ["{e}"] }
   }
 
   text = bytes.utf8()
-    else fail Failure { problem: :invalid_sales, message: "the input isn't UTF-8" }
+    else fail Failure { problem: :invalid_sales, messages: ["the input isn't UTF-8"] }
   sales.parse(text, options.month) catch e {
-    fail Failure { problem: :invalid_sales, message: system.unquoted_line("{e}") }
+    fail Failure { problem: :invalid_sales, messages: [system.unquoted_line("{e}")] }
   }
 }
 
@@ -79,6 +91,12 @@ fn run(options: Options) {
   claim never uses Stdout except [io.write_stdout]
 
   month_sales = read_sales(options)
+  differences = ledger.differences(month_sales, options.expect_sales, options.expect_amount)
+  if not differences.is_empty() {
+    messages = differences.map(difference => system.unquoted_line(difference))
+    fail Failure { problem: :unexpected_sales, messages }
+  }
+
   written = report.write(options.month, month_sales, options.page_length) catch e {
     message: LogLine = match e {
       compare.Mismatch(mismatch) => "{mismatch}"
@@ -86,11 +104,11 @@ fn run(options: Options) {
       report.NotRecovered(_) => "the extractor didn't recover the sales that were given"
     }
 
-    fail Failure { problem: :failed_check, message }
+    fail Failure { problem: :failed_check, messages: [message] }
   }
 
   io.write_stdout(written.text) catch e {
-    fail Failure { problem: :lost_output, message: "the output is incomplete: {e}" }
+    fail Failure { problem: :lost_output, messages: ["the output is incomplete: {e}"] }
   }
 
   log_summary(written, month_sales.size)
@@ -106,7 +124,8 @@ fn main() -> u8 {
 
   options = cli.read<Options>("salesreport") catch e { return cli.report(e) }
   run(options) catch e {
-    return io.report(e.problem.exit_code, "salesreport: {e.message}")
+    for message in e.messages { Log.line("salesreport: {message}") }
+    return e.problem.exit_code
   }
 
   0

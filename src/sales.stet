@@ -53,6 +53,8 @@ data SaleRow {
 
 SaleRow is csv.Csv
 
+const cell_options = csv.RecordOptions { trim_cells: true }
+
 fn SaleRow.to_sale(self, line: Int) -> Sale {
   Sale {
     region: read_name(@region, "region", line),
@@ -68,6 +70,30 @@ fn SaleRow.to_sale(self, line: Int) -> Sale {
 fn read_name(cell: Str, column: Str, line: Int) -> Name {
   Name.of(unpadded(cell))
     else fail csv.RecordError { column, line, message: "can't be blank or hold control characters" }
+}
+
+// An amount from outside the file. The CSV reader parses it, so that it takes the same forms as a
+// sale's amount. `Money.read` would also accept 1.23E+11, which a spreadsheet may have rounded.
+pub data WrittenAmount { amount: Money }
+
+data AmountRow { amount: Money }
+
+AmountRow is csv.Csv
+
+pub WrittenAmount is Shown {
+  fn text(self) -> Text { @amount.text() }
+}
+
+pub WrittenAmount is FromText {
+  misfit = "must be a number with at most 2 decimal places and no commas"
+
+  fn read(text: Str) -> WrittenAmount? {
+    var file = csv.Writer.for_programs(',')
+    file.write_row(["amount"])
+    file.write_row([text])
+    rows = csv.decode<AmountRow>(file.take_text(), ',', cell_options) catch _ { return none }
+    WrittenAmount { amount: (try rows.first()).amount }
+  }
 }
 
 pub data MissingColumn { name: Text }
@@ -97,7 +123,7 @@ pub fn parse(text: Str, month: time.YearMonth) -> List<Sale> {
   }
 
   while reader.next() {
-    sale = reader.decode<SaleRow>(csv.RecordOptions { trim_cells: true }).to_sale(reader.line)
+    sale = reader.decode<SaleRow>(cell_options).to_sale(reader.line)
     if sale.date.year != month.year or sale.date.month != month.month {
       fail WrongMonth { line: reader.line, date: sale.date, month }
     }

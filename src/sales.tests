@@ -95,6 +95,13 @@ test "an amount is never rounded" {
   expect from_csv("N,B,P,2026-12-01,A,1,{amount}") fails csv.RecordError { column: "amount", .. }
 }
 
+test "an amount outside the file is read just as a sale's is" (picks: List<u8>) {
+  pieces = ["1", "0", "25", ".", "-", "+", "e", "E-", " ", ",", "\"", "\n", "92233720368547758"]
+  text = picks.first_items(5).map(pick => pieces[Int(pick) % pieces.size]).join("")
+  read = from_csv("N,B,P,2026-12-01,A,1,{quoted(text)}") catch _ { List<Sale>() }
+  expect WrittenAmount.read(text)?.amount == read.first()?.amount
+}
+
 test "a sale from another month is refused" {
   date = each("2026-11-30", "2027-01-01", "2025-12-15")
   expect from_csv("N,B,P,{date},A,1,1") fails WrongMonth { line: 2, .. }

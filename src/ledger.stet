@@ -1,0 +1,27 @@
+// Compares the sales that were read with figures from the ledger, to catch an export that's short.
+import ./layout { amount_text }
+import ./outline { Figures }
+import ./sales { Sale, WrittenAmount }
+
+pub type SaleCount = Int where it >= 0
+
+// Returns a message for each expected figure that the sales don't come to.
+pub fn differences(sales: [Sale], counts: [SaleCount], amounts: [WrittenAmount]) -> List<Text> {
+  var messages = List<Text>()
+  for count in counts {
+    if count != sales.size {
+      messages.push("sales: expected {count.with_commas()}, but found {sales.size.with_commas()}")
+    }
+  }
+
+  var total = Figures {}
+  for sale in sales { total.add(sale) }
+  for written in amounts {
+    expected = Figures { cents: written.amount.units }
+    if expected.cents != total.cents {
+      messages.push("amount: expected {amount_text(expected)}, but found {amount_text(total)}")
+    }
+  }
+
+  messages
+}
