@@ -9,7 +9,7 @@ import ./ledger { SaleCount }
 import ./legacy
 import ./paging { PageLength }
 import ./report { Report }
-import ./sales { Sale, WrittenAmount }
+import ./sales { Export, WrittenAmount }
 
 // Python's dates have no year 0.
 type Month = time.YearMonth where it.year >= 1, "must be 0001-01 or later"
@@ -44,7 +44,7 @@ table Problem      | exit_code: u8 {
 
 type Failure { problem: Problem, messages: List<LogLine> }
 
-fn read_sales(options: Options) -> List<Sale> {
+fn read_sales(options: Options) -> Export {
   // It returns all that was parsed, for the month that was asked for.
   claim if succeeds {
     any sales.parse(_, month) returned parsed { month == options.month and result == parsed }
@@ -79,7 +79,7 @@ fn run(options: Options) {
       bytes == checked.text.bytes
         and month == options.month
         and page_length == options.page_length
-        and any read_sales(_) returned all_read { listed == all_read }
+        and any read_sales(_) returned all_read { listed == all_read.sales }
     }
   }
 
@@ -90,14 +90,14 @@ fn run(options: Options) {
 
   claim never uses Stdout except [io.write_stdout]
 
-  month_sales = read_sales(options)
-  differences = ledger.differences(month_sales, options.expect_sales, options.expect_amount)
+  export = read_sales(options)
+  differences = ledger.differences(export.sales, options.expect_sales, options.expect_amount)
   if not differences.is_empty() {
     messages = differences.map(difference => system.unquoted_line(difference))
     fail Failure { problem: :unexpected_sales, messages }
   }
 
-  written = report.write(options.month, month_sales, options.page_length) catch e {
+  written = report.write(options.month, export.sales, options.page_length) catch e {
     message: LogLine = match e {
       compare.Mismatch(mismatch) => "{mismatch}"
       legacy.Unreadable(refusal) => "the extractor refused the report: {refusal.reason}"
@@ -111,7 +111,7 @@ fn run(options: Options) {
     fail Failure { problem: :lost_output, messages: ["the output is incomplete: {e}"] }
   }
 
-  log_summary(written, month_sales.size)
+  log_summary(written, export.sales.size)
 }
 
 fn main() -> u8 {

@@ -44,7 +44,7 @@ test "damaged input is either refused as it's read, or reported in full" (positi
   var input = concat([samples.header, "N,\"B, b\",P,2026-12-01,A-1,10,-1.50\n"])
   input[Int(position) % input.size] = byte
   parsed = sales.parse(input.utf8_lossy(), december) catch _ { return }
-  _ = write(december, parsed, 12)
+  _ = write(december, parsed.sales, 12)
 }
 
 test "asterisks in a heading's name aren't a lost figure" {

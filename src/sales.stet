@@ -108,14 +108,17 @@ pub WrongMonth is Shown {
   fn text(self) -> LogLine { "line {@line}: {@date} isn't in {@month}" }
 }
 
-pub fn parse(text: Str, month: time.YearMonth) -> List<Sale> {
+// The sales in a file, in its order, and the line on which each one's row starts.
+pub data Export { sales: List<Sale>, lines: List<Int> } where lines.size == sales.size
+
+pub fn parse(text: Str, month: time.YearMonth) -> Export {
   claim if succeeds {
-    every sale in result {
+    every sale in result.sales {
       sale.date.year == month.year and sale.date.month == month.month
     }
   }
 
-  var reader = csv.named_reader(text, ','), sales = List<Sale>()
+  var reader = csv.named_reader(text, ','), sales = List<Sale>(), lines = List<Int>()
 
   // Without this, an empty file would pass for a month with no sales.
   for name in csv.column_names<SaleRow>() {
@@ -129,9 +132,10 @@ pub fn parse(text: Str, month: time.YearMonth) -> List<Sale> {
     }
 
     sales.push(sale)
+    lines.push(reader.line)
   }
 
-  sales
+  Export { sales, lines }
 }
 
 // Whether the sales of each region, branch and product are next to each other.

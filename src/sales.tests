@@ -15,7 +15,7 @@ test "columns are found by name, and cells are trimmed" {
     amount: -0.05,
   }
 
-  expect parse(text, december) == [expected]
+  expect parse(text, december).sales == [expected]
 }
 
 fn csv_row(sale: Sale) -> Text {
@@ -32,6 +32,12 @@ test "each row is read as one sale, even if it repeats" (drawn: List<Sample>, od
   expect from_csv(written.map(sale => csv_row(sale)).join("")) == written
 }
 
+test "a sale's line counts the header, blank lines and line breaks inside a cell" {
+  row = "N,B,P,2026-12-01,A,1,1,"
+  text = "{samples.header.trim()},note\n{row}\n\n{row}\"two\nlines\"\n{row}"
+  expect parse(text.replace("\n", each("\n", "\r\n")), december).lines == [2, 4, 6]
+}
+
 test "a row that could be misread is refused" {
   row = each("N,B,P,2026-12-01,A,1,1,234.50", "N,B,P,2026-12-01,A,1", "N,B,P,2026-12-01,\"A,1,1")
   expect from_csv("{row}\nN,B,P,2026-12-01,B,1,1\n") fails csv.ParseError { line: 2, .. }
@@ -45,7 +51,7 @@ test "a header may not repeat a name, but may have several columns with none" {
     ..,
   }
 
-  expect parse("{header},,\n{row}", december) == from_csv("N,B,P,2026-12-01,A,1,1")
+  expect parse("{header},,\n{row}", december).sales == from_csv("N,B,P,2026-12-01,A,1,1")
 }
 
 test "a name that would break the layout is refused" {
