@@ -12,10 +12,12 @@ pub type Money = Decimal(2)
 pub type Name = Text where is_name(it)
 
 fn is_name(text: Str) -> Bool {
-  text.chars.any(c => not c.is_space() and not unicode.is_default_ignorable(c))
+  text.chars.any(c => is_visible(c))
     and unpadded(text) == text
     and not text.chars.any(c => c.is_unsafe_to_print())
 }
+
+pub fn is_visible(c: Char) -> Bool { not c.is_space() and not unicode.is_default_ignorable(c) }
 
 fn unpadded(text: Str) -> Str { unicode.trim_where(text, c => is_padding(c)) }
 
