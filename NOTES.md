@@ -46,5 +46,5 @@ None.
 - A warning's line number is where the group's earliest row in the file starts, whatever its date.
   The header and blank lines count as lines.
 - A warning is never cut short. It writes an invisible character or an unusual space as `\u{a0}`,
-  and so too the accents of a name that isn't in composed form (NFC). A quote or a backslash in a
-  name gets a backslash before it.
+  and so too all but the ASCII of a name that isn't in composed form (NFC). A quote or a backslash
+  in a name gets a backslash before it.

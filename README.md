@@ -43,6 +43,18 @@ If one differs from what was read, nothing is printed, and standard error names 
     salesreport: sales: expected 20,000, but found 19,000
     salesreport: amount: expected 9,238,468.97, but found 8,770,832.43
 
+### Names that look alike
+Names that differ only in case, in how an accent is encoded, or in spaces and invisible characters
+are separate groups, each with its own subtotal. The report is printed as usual, and standard error
+ends with a line for each set of them, which says where each group's first row is in the file:
+
+    regions look alike: "North" (line 2), "north" (line 4)
+    branches look alike: "New York" (line 2), "New\u{a0}York" (line 3)
+
+Regions are compared with each other, branches within one region, and products within one branch.
+Invoices aren't compared. **Neither misspellings nor letters from another alphabet are caught,** so
+there's no warning of "Cafe" beside "Café", or of a Cyrillic "о" in "North".
+
 ### Exit codes
 | Exit code | Meaning |
 |-|-|

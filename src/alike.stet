@@ -53,3 +53,31 @@ pub fn sets(export: Export, level: Level) -> List<List<FirstRow>> {
 
   found.sorted_by(rows => rows[0].group)
 }
+
+// Returns a line for each set, from the regions inward.
+pub fn warnings(export: Export) -> List<Text> {
+  Level.all.flat_map(level => sets(export, level).map(set => warning(level, set)))
+}
+
+fn warning(level: Level, set: [FirstRow]) -> Text {
+  names = set.map(row => "\"{escaped(row.group.name)}\" (line {row.line})")
+  "{level.plural} look alike: {names.join(", ")}"
+}
+
+// Spells out what the eye would miss, so that the names in a set can be told apart.
+fn escaped(name: Str) -> Text {
+  // Only one way of encoding a name's letters is composed, so that one is left readable.
+  is_composed = unicode.nfc(name) == name
+  var text = ""
+  for c in name.chars {
+    is_plain = c is ' '..='~' or (is_composed and is_visible(c))
+    if not is_plain {
+      text.add("\\u\{{Int(c).hex(1)}}")
+    } else {
+      if c is '"' | '\\' { text.push('\\') }
+      text.push_char(c)
+    }
+  }
+
+  text
+}

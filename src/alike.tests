@@ -70,3 +70,18 @@ test "sets and their names are in the report's order" {
   export = export_of(["S,a,P", "S,A,P", "N,ab,P", "N,z,P", "N,a b,P", "N,Z,P", "N,aB,P"])
   expect listed(export, :branch) == ["Z:7 z:5", "a b:6 aB:8 ab:4", "A:3 a:2"]
 }
+
+test "regions are warned of first, then branches, then products" {
+  expect warnings(export_of(["A,B,p", "A,B,P", "M,b,P", "M,B,P", "z,B,P", "Z,B,P"])) == [
+    `regions look alike: "Z" (line 7), "z" (line 6)`,
+    `branches look alike: "B" (line 5), "b" (line 4)`,
+    `products look alike: "P" (line 3), "p" (line 2)`,
+  ]
+}
+
+test "a warning spells out what can't be seen" {
+  expect escaped("New York\u{a0}2\u{200b}") == `New York\u{a0}2\u{200b}`
+  expect escaped("Café") == "Café" and escaped("Cafe\u{301}") == `Cafe\u{301}`
+  expect escaped("मुंबई") == "मुंबई" and escaped("\u{1112}\u{1161}") == `\u{1112}\u{1161}`
+  expect escaped(`6" \u{a0}`) == `6\" \\u{a0}`
+}

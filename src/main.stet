@@ -4,6 +4,7 @@ import cli
 import io
 import system
 import time
+import ./alike
 import ./compare
 import ./ledger { SaleCount }
 import ./legacy
@@ -112,6 +113,7 @@ fn run(options: Options) {
   }
 
   log_summary(written, export.sales.size)
+  for warning in alike.warnings(export) { Log.line(system.unquoted_line(warning)) }
 }
 
 fn main() -> u8 {

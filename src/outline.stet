@@ -7,10 +7,10 @@ import ./reading {
 }
 import ./sales { Name, Sale, is_grouped }
 
-pub table Level | title: Str {
-  region        | "Region"
-  branch        | "Branch"
-  product       | "Product"
+pub table Level | title: Str | plural: Str {
+  region        | "Region"   | "regions"
+  branch        | "Branch"   | "branches"
+  product       | "Product"  | "products"
 }
 
 const levels = 3
