@@ -18,11 +18,17 @@ def check(max_amount, expected_notice):
         rows.append(f"{groups},2026-12-{draw(1, 31):02},INV-{number},1,{amount}.00")
 
     command = [os.environ["PROGRAM"], "--month", "2026-12"]
+    command += ["--expect-sales", str(COUNT), "--expect-amount", str(total)]
     ran = subprocess.run(command, input="\n".join(rows), capture_output=True, text=True)
     assert ran.returncode == 0 and expected_notice in ran.stderr, ran.stderr
     assert ran.stdout.count("INV-") == COUNT
     assert max(page.count("\n") for page in ran.stdout.split("\f")) == 60
     assert ran.stdout.split("\n")[-4].split() == ["GRAND", "TOTAL", f"{COUNT:,}", f"{total:,}.00"]
+
+    short = subprocess.run(command, input="\n".join(rows[:-1000]), capture_output=True, text=True)
+    assert (short.returncode, short.stdout) == (1, "")
+    assert f"sales: expected {COUNT:,}, but found {COUNT - 1000:,}\n" in short.stderr
+    assert f"amount: expected {total:,}.00, but found " in short.stderr
 
 
 check(1_000, "identical to the old printer's")
