@@ -5,8 +5,16 @@ import ./sales { Sale, WrittenAmount }
 
 pub type SaleCount = Int where it >= 0
 
+// Whether the sales come to every figure that was given.
+pub spec fn agrees(sales: [Sale], counts: [SaleCount], amounts: [WrittenAmount]) -> Bool {
+  (every count in counts { count == sales.size })
+    and every written in amounts { written.amount.units == sales.sum(sale => sale.amount.units) }
+}
+
 // Returns a message for each expected figure that the sales don't come to.
 pub fn differences(sales: [Sale], counts: [SaleCount], amounts: [WrittenAmount]) -> List<Text> {
+  claim result.is_empty() == agrees(sales, counts, amounts)
+
   var messages = List<Text>()
   for count in counts {
     if count != sales.size {

@@ -84,7 +84,14 @@ fn run(options: Options) {
     }
   }
 
-  // It only succeeds if that was printed, once and in full.
+  // Those sales come to every figure that was given for them.
+  claim before io.write_stdout(_) {
+    every report.write(_, listed, _) returned _ {
+      ledger.agrees(listed, options.expect_sales, options.expect_amount)
+    }
+  }
+
+  // It only succeeds if the report was printed, once and in full.
   claim if succeeds {
     io.write_stdout.calls.size == 1 and io.write_stdout returned _
   }
