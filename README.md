@@ -82,8 +82,12 @@ A million sales take about 25 seconds, and over a gigabyte of memory.
   figure carried forward is outside `-999,999` to `9,999,999`, or `-99,999,999.99` to
   `999,999,999.99`. Each column is then just wide enough for its own figures.
 - Every sale is from the month that was asked for.
+- The number of sales and their total amount equal each `--expect-sales` and `--expect-amount`
+  figure. The text is written from the month, the sales and the page length alone.
+- Names that differ are never one group. Once the report is printed, any two groups that are
+  compared and found to look alike are in a set that gets a warning.
 
-These reach the text itself, split at its line feeds and form feeds. They don't cover the wording of
+The rules on pages reach the text itself, split at its line feeds and form feeds. They don't cover the wording of
 a page's header, its rules, the name in a subtotal's label, the words Region, Branch and Product,
 the order of a product's sales, blank lines, or that a page is filled before it breaks. Those are
 left to the comparison below. [src/reading.stet](src/reading.stet) defines what the rows mean.
@@ -99,6 +103,9 @@ left to the comparison below. [src/reading.stet](src/reading.stet) defines what 
 - That a widened report's rules, spacing and starred lines differ by no more than the added width
   and the restored figures. [test/widened.py](test/widened.py) compares it with what the old printer
   gives when its columns are as wide.
+- Reading the expected figures from the command line.
+- Which names are compared, which of them look alike, and the warnings' wording, order and line
+  numbers. [test/alike.py](test/alike.py) compares these with a plain model.
 - That valid sales always pass the checks, and never cause a panic. The proofs would still hold if
   the command refused them.
 - The exit codes and the messages.

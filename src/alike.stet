@@ -9,7 +9,8 @@ pub data GroupPath { region: Text = "", branch: Text = "", name: Text }
 
 GroupPath is Ordered
 
-pub data FirstRow { group: GroupPath, line: Int }
+// `looks` is the same path, with the name's appearance in place of the name.
+pub data FirstRow { group: GroupPath, looks: GroupPath, line: Int }
 
 fn group_of(sale: Sale, level: Level) -> GroupPath {
   match level {
@@ -31,11 +32,35 @@ fn appearance(name: Str) -> Text {
   unicode.nfd(unicode.fold_full(unicode.nfd(visible)))
 }
 
+spec fn lists(rows: [FirstRow], group: GroupPath) -> Bool {
+  any row in rows { row.group == group }
+}
+
+// Whether these are different groups, in the same region and branch as far as those apply.
+spec fn are_siblings(a: GroupPath, b: GroupPath) -> Bool {
+  a.region == b.region and a.branch == b.branch and a.name != b.name
+}
+
 fn first_rows(export: Export, level: Level) -> List<FirstRow> {
+  claim every sale in export.sales { lists(result, group_of(sale, level)) }
+  claim every row in result {
+    row.looks == GroupPath { ..row.group, name: appearance(row.group.name) }
+  }
+
   var seen = Set<GroupPath>(), rows = List<FirstRow>()
   for at, sale in export.sales {
+    invariant every row in rows {
+      row.looks == GroupPath { ..row.group, name: appearance(row.group.name) }
+    }
+
+    invariant every group in seen { lists(rows, group) }
+    invariant every earlier in export.sales[..at] { seen.has(group_of(earlier, level)) }
+
     group = group_of(sale, level)
-    if seen.add(group) { rows.push(FirstRow { group, line: export.lines[at] }) }
+    if seen.add(group) {
+      looks = GroupPath { ..group, name: appearance(group.name) }
+      rows.push(FirstRow { group, looks, line: export.lines[at] })
+    }
   }
 
   rows
@@ -43,19 +68,74 @@ fn first_rows(export: Export, level: Level) -> List<FirstRow> {
 
 // Returns each set of a level's groups that look alike, in the report's order.
 pub fn sets(export: Export, level: Level) -> List<List<FirstRow>> {
-  by_appearance = first_rows(export, level)
-    .group_by(row => GroupPath { ..row.group, name: appearance(row.group.name) })
-
-  var found = List<List<FirstRow>>()
-  for _, rows in by_appearance {
-    if rows.size > 1 { found.push(rows.sorted_by(row => row.group)) }
+  // Any two groups that look alike are in a set together.
+  claim every a in export.sales {
+    every b in export.sales {
+      (one, other) = (group_of(a, level), group_of(b, level))
+      if are_siblings(one, other) and appearance(one.name) == appearance(other.name) {
+        any set in result { lists(set, one) and lists(set, other) }
+      }
+    }
   }
 
-  found.sorted_by(rows => rows[0].group)
+  // A set has more than one name, and they all look the same.
+  claim every set in result {
+    set.size > 1
+      and every row in set { appearance(row.group.name) == appearance(set[0].group.name) }
+  }
+
+  sets_among(first_rows(export, level))
+}
+
+fn sets_among(rows: [FirstRow]) -> List<List<FirstRow>> {
+  claim every a in rows {
+    every b in rows {
+      if a != b and a.looks == b.looks {
+        any set in result { set.has(a) and set.has(b) }
+      }
+    }
+  }
+
+  claim every set in result {
+    set.size > 1 and every row in set { rows.has(row) and row.looks == set[0].looks }
+  }
+
+  by_looks = rows.group_by(row => row.looks)
+  sorted = by_looks.values().map(set => set.sorted_by(row => row.group))
+  prove every a in rows { by_looks.has(a.looks) and by_looks[a.looks].has(a) }
+  prove every a in rows {
+    every b in rows {
+      if a.looks == b.looks {
+        any set in by_looks.values() { set.has(a) and set.has(b) }
+      }
+    }
+  }
+
+  prove every a in rows {
+    every b in rows {
+      if a != b and a.looks == b.looks {
+        any set in sorted { set.has(a) and set.has(b) and set.size > 1 }
+      }
+    }
+  }
+
+  prove every set in by_looks.values() {
+    every row in set { rows.has(row) and row.looks == set[0].looks }
+  }
+
+  prove every set in sorted {
+    every row in set { rows.has(row) and row.looks == set[0].looks }
+  }
+
+  sorted.filter(set => set.size > 1).sorted_by(set => set[0].group)
 }
 
 // Returns a line for each set, from the regions inward.
 pub fn warnings(export: Export) -> List<Text> {
+  claim every level: Level {
+    every set in sets(export, level) { result.has(warning(level, set)) }
+  }
+
   Level.all.flat_map(level => sets(export, level).map(set => warning(level, set)))
 }
 

@@ -72,6 +72,13 @@ fn log_summary(written: Report, sale_count: Int) {
   }
 }
 
+fn log_warnings(warnings: [Text]) {
+  claim Log.line.calls.map(call => call.args.s)
+    == warnings.map(warning => system.unquoted_line(warning))
+
+  for warning in warnings { Log.line(system.unquoted_line(warning)) }
+}
+
 fn run(options: Options) {
   // The only text that's printed is a report that passed its checks, of all the sales that were
   // read, with the month and the page length that were asked for.
@@ -94,6 +101,15 @@ fn run(options: Options) {
   // It only succeeds if the report was printed, once and in full.
   claim if succeeds {
     io.write_stdout.calls.size == 1 and io.write_stdout returned _
+  }
+
+  // It then logs every warning about the names that were read.
+  claim if succeeds {
+    any read_sales(_) returned all_read {
+      any alike.warnings(compared) returned warnings {
+        compared == all_read and log_warnings(warnings) returned _
+      }
+    }
   }
 
   claim never uses Stdout except [io.write_stdout]
@@ -120,7 +136,7 @@ fn run(options: Options) {
   }
 
   log_summary(written, export.sales.size)
-  for warning in alike.warnings(export) { Log.line(system.unquoted_line(warning)) }
+  log_warnings(alike.warnings(export))
 }
 
 fn main() -> u8 {
