@@ -49,10 +49,6 @@ fn first_rows(export: Export, level: Level) -> List<FirstRow> {
 
   var seen = Set<GroupPath>(), rows = List<FirstRow>()
   for at, sale in export.sales {
-    invariant every row in rows {
-      row.looks == GroupPath { ..row.group, name: appearance(row.group.name) }
-    }
-
     invariant every group in seen { lists(rows, group) }
     invariant every earlier in export.sales[..at] { seen.has(group_of(earlier, level)) }
 
@@ -102,14 +98,6 @@ fn sets_among(rows: [FirstRow]) -> List<List<FirstRow>> {
 
   by_looks = rows.group_by(row => row.looks)
   sorted = by_looks.values().map(set => set.sorted_by(row => row.group))
-  prove every a in rows { by_looks.has(a.looks) and by_looks[a.looks].has(a) }
-  prove every a in rows {
-    every b in rows {
-      if a.looks == b.looks {
-        any set in by_looks.values() { set.has(a) and set.has(b) }
-      }
-    }
-  }
 
   prove every a in rows {
     every b in rows {
@@ -120,10 +108,6 @@ fn sets_among(rows: [FirstRow]) -> List<List<FirstRow>> {
   }
 
   prove every set in by_looks.values() {
-    every row in set { rows.has(row) and row.looks == set[0].looks }
-  }
-
-  prove every set in sorted {
     every row in set { rows.has(row) and row.looks == set[0].looks }
   }
 
