@@ -11,11 +11,17 @@ None.
 4. The extractor recovers every sale, once, under its own region, branch and product.
 5. Every subtotal is the sum of its group's sales.
 6. No page is longer than the paper.
-7. A report that hasn't passed the comparison and the extraction is never printed.
-8. No report is printed whose number of sales or grand total differs from a figure that the user
-   gave for it.
+7. A report that hasn't passed the comparison and the extraction is never printed, and nor is a
+   summary or an excerpt that's made from it.
+8. Nothing is printed if the whole file's number of sales or grand total differs from a figure that
+   the user gave for it.
 9. When the user's figures agree, the report is byte for byte what it would be without them.
 10. Names that look alike are always warned of, and are never merged.
+11. Every subtotal and page number in a summary is what the month's report shows for that group.
+12. An excerpt has every sale of its region or branch, and no other.
+13. The extractor never accepts an excerpt or a summary as the month's report.
+14. Rules 1, 2 and 6 hold of excerpts and summaries too. A summary carries forward the sum of the
+    branches printed so far.
 
 ## Other rules
 - Groups are ordered by code point, so "Z" comes before "a", and "north" isn't "North". A product's
@@ -48,3 +54,18 @@ None.
 - A warning is never cut short. It writes an invisible character or an unusual space as `\u{a0}`,
   and so too all but the ASCII of a name that isn't in composed form (NFC). A quote or a backslash
   in a name gets a backslash before it.
+- A summary lists the regions and branches in the report's order. A blank line precedes each region
+  and the grand total, except at the top of a page.
+- A summary fills each page, but keeps together a region's heading and its first branch, a branch's
+  two lines, and a region's last branch and its total. A page repeats the heading of a region that's
+  still open.
+- A summary's columns are 32, 11, 9 and 14 code points wide. Each of the last three widens for the
+  summary's own entries, including what it carries forward, and not for the report's.
+- A total's label in a summary is cut at 32 characters. Headings and branches are never cut. A branch
+  whose name is over 30 characters has it on a line of its own, above its pages and figures.
+- Page numbers, and the counts in `summary pages:` and `excerpt:`, have no commas.
+- The name after `--region` or `--branch` isn't trimmed. One that no sale could have, such as an
+  empty one, gives "no sales" and isn't a wrong option.
+- "No sales" is followed by a line for each look-alike of the region that was asked for, even if
+  that region exists, and then for each of the branch within that very region. They're in the
+  report's order, and names are written as in a warning. The file's other look-alikes aren't listed.
