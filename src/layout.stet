@@ -10,6 +10,13 @@ const label_width = 45
 const gutter = "  "
 pub const form_feed = "\u{c}"
 
+// What a text calls itself, in each page's title and in its last line. The extractor only reads one
+// that calls itself a report.
+pub table Kind | word: Str {
+  report       | "REPORT"
+  excerpt      | "EXCERPT"
+}
+
 // The widths of the two columns of figures.
 pub data Columns { quantity: Int, amount: Int }
 
@@ -228,6 +235,7 @@ pub spec fn forward_line(label: [u8], figures: Figures, columns: Columns) -> [u8
 // Whether the lines are a header of four, any brought-forward line, the rows and a footer of two.
 pub spec fn shows_page(
   lines: [[u8]],
+  kind: Kind,
   page: Page,
   is_first: Bool,
   is_last: Bool,
@@ -238,7 +246,7 @@ pub spec fn shows_page(
     and (is_first or lines[4] == forward_line("Brought forward", page.brought_forward, columns))
     and (every at, row in page.rows { shows_row(lines[top + at], row, columns) })
     and if is_last {
-      lines[lines.size - 1] == "END OF REPORT"
+      lines[lines.size - 1] == "END OF " + kind.word
     } else {
       lines[lines.size - 1] == forward_line("Carried forward", page.carried_forward, columns)
     }
@@ -260,37 +268,43 @@ fn Columns.rule(self) -> Text {
   "-".repeat(@page_width())
 }
 
-fn Columns.header(self, month: time.YearMonth, page_number: Int) -> [Text; header_lines] {
+fn Columns.header(
+  self,
+  kind: Kind,
+  month: time.YearMonth,
+  page_number: Int,
+) -> [Text; header_lines] {
   claim every line in result { is_one_line(line) }
 
-  title = "SALES REPORT FOR {month}"
+  title = "SALES {kind.word} FOR {month}"
   number = "Page {page_number}".pad_start(@page_width() - title.size)
   ["{title}{number}", "", @line("Region / Branch / Product / Sale", "Quantity", "Amount"), @rule()]
 }
 
-fn Columns.footer(self, page: Page, is_last: Bool) -> [Text; footer_lines] {
-  if is_last { return [@rule(), "END OF REPORT"] }
+fn Columns.footer(self, kind: Kind, page: Page, is_last: Bool) -> [Text; footer_lines] {
+  if is_last { return [@rule(), "END OF {kind.word}"] }
   [@rule(), @figures_line("Carried forward", page.carried_forward)]
 }
 
 fn Columns.page_lines(
   self,
+  kind: Kind,
   month: time.YearMonth,
   page: Page,
   number: Int,
   is_last: Bool,
 ) -> List<Text> {
-  claim shows_page(result, page, number == 1, is_last, self)
+  claim shows_page(result, kind, page, number == 1, is_last, self)
   claim every line in result { is_one_line(line) }
 
   var lines = List<Text>()
-  lines.extend(@header(month, number))
+  lines.extend(@header(kind, month, number))
   if number != 1 {
     lines.push(@figures_line("Brought forward", page.brought_forward))
   }
 
   for row in page.rows { lines.push(@row_line(row)) }
-  lines.extend(@footer(page, is_last))
+  lines.extend(@footer(kind, page, is_last))
   lines
 }
 
@@ -312,12 +326,12 @@ fn page_text(lines: [Text]) -> Text {
   text
 }
 
-pub fn render(month: time.YearMonth, pages: [Page], columns: Columns) -> Text {
+pub fn render(kind: Kind, month: time.YearMonth, pages: [Page], columns: Columns) -> Text {
   require pages.size > 0
 
   // Split at its form feeds and line feeds, the text is these pages and nothing more.
   claim printed_pages(result).size == pages.size and every at, page in pages {
-    shows_page(printed_pages(result)[at], page, at == 0, at + 1 == pages.size, columns)
+    shows_page(printed_pages(result)[at], kind, page, at == 0, at + 1 == pages.size, columns)
   }
 
   var text = ""
@@ -328,6 +342,7 @@ pub fn render(month: time.YearMonth, pages: [Page], columns: Columns) -> Text {
       printed_pages(text).size == at and every done in 0..at {
         shows_page(
           printed_pages(text)[done],
+          kind,
           pages[done],
           done == 0,
           done + 1 == pages.size,
@@ -336,7 +351,7 @@ pub fn render(month: time.YearMonth, pages: [Page], columns: Columns) -> Text {
       }
     }
 
-    sheet = page_text(columns.page_lines(month, page, at + 1, is_last: at + 1 == pages.size))
+    sheet = page_text(columns.page_lines(kind, month, page, at + 1, is_last: at + 1 == pages.size))
     if at > 0 { text.add(form_feed) }
     text.add(sheet)
   }

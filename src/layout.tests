@@ -9,7 +9,7 @@ fn pages_of(sales: [Sale], page_length: PageLength = 60) -> List<Page> {
 
 fn text_of(sales: [Sale], page_length: PageLength = 60) -> Text {
   pages = pages_of(sales, page_length)
-  render(december, pages, Columns.fitting(pages))
+  render(:report, december, pages, Columns.fitting(pages))
 }
 
 test "figures that fit give the old output, byte for byte" (

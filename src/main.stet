@@ -63,12 +63,13 @@ fn read_sales(options: Options) -> Export {
 }
 
 fn log_summary(written: Report, sale_count: Int) {
-  Log.line("pages: {written.page_count}; sales: {sale_count}, all recovered by the extractor")
+  Log.line("pages: {written.pages.size}; sales: {sale_count}, all recovered by the extractor")
   if written.restored_figures == 0 {
     Log.line("the report is identical to the old printer's")
   } else {
     Log.line("figures too wide for the old printer: {written.restored_figures}")
-    Log.line("the pages were widened to {written.page_width} characters, and otherwise match")
+    width = written.columns.page_width()
+    Log.line("the pages were widened to {width} characters, and otherwise match")
   }
 }
 

@@ -10,11 +10,13 @@ import ./paging { Page, PageLength, entries_on }
 import ./reading { all_right, sales_in, totals_each_once }
 import ./sales { Sale, in_report_order }
 
-pub data Report {
-  text: Text,
-  page_count: Int,
-  page_width: Int,
-  restored_figures: Int,  // How many the old printer shows as asterisks.
+// Only `write` makes one, so it has passed the comparison and the extraction.
+pub type Report {
+  pub readonly month: time.YearMonth,
+  pub readonly pages: List<Page>,
+  pub readonly columns: Columns,
+  pub readonly text: Text,
+  pub readonly restored_figures: Int,  // How many the old printer shows as asterisks.
 }
 
 pub data NotRecovered {}
@@ -68,7 +70,7 @@ pub fn write(month: time.YearMonth, sales: [Sale], page_length: PageLength) -> R
     any paging.paginate(_, length) returned pages {
       length == page_length
         and account_for(pages, sales)
-        and result.text == layout.render(month, pages, Columns.fitting(pages))
+        and result.text == layout.render(:report, month, pages, Columns.fitting(pages))
     }
   }
 
@@ -103,13 +105,16 @@ pub fn write(month: time.YearMonth, sales: [Sale], page_length: PageLength) -> R
   pages = paging.paginate(outline.blocks(ordered), page_length)
   proof reading.order_is_ignored(entries_on(pages), ordered, sales)
   columns = Columns.fitting(pages)
-  text = layout.render(month, pages, columns)
-  proof text_keeps_the_rules(printed_pages(text), pages, columns, page_length)
+  text = layout.render(:report, month, pages, columns)
+  proof text_keeps_the_rules(printed_pages(text), :report, pages, columns, page_length)
 
   // The old printer gets the sales unsorted, so that their order is checked too.
   restored_figures =
     compare.restored_figures(text, Legacy.print_report(month, sales, page_length), columns)
   if Legacy.extract(text) != ordered { fail NotRecovered {} }
 
-  Report { text, page_count: pages.size, page_width: columns.page_width(), restored_figures }
+  Report { month, pages, columns, text, restored_figures }
 }
+
+// Returns the same pages, under a title that says that they aren't the whole month.
+pub fn Report.as_excerpt(self) -> Text { layout.render(:excerpt, @month, @pages, @columns) }

@@ -4,7 +4,7 @@ import ./samples { Sample, ShortPage, december, from_csv }
 test "valid sales always pass both checks" (drawn: List<Sample>, page_length: ShortPage) {
   expect write(december, samples.small(drawn), page_length).restored_figures == 0
   written = write(december, samples.of_any_size(drawn), page_length)
-  expect (written.restored_figures > 0) == (written.page_width > 72)
+  expect (written.restored_figures > 0) == (written.columns.page_width() > 72)
 }
 
 test "any name survives the trip" (sale: Sale) {
@@ -38,7 +38,7 @@ test "an amount that's only too wide where it's carried forward is restored" {
   expect write(december, sales, 12).restored_figures == 2
 }
 
-test "a month with no sales is one page" { expect write(december, [], 12).page_count == 1 }
+test "a month with no sales is one page" { expect write(december, [], 12).pages.size == 1 }
 
 test "damaged input is either refused as it's read, or reported in full" (position: u16, byte: u8) {
   var input = concat([samples.header, "N,\"B, b\",P,2026-12-01,A-1,10,-1.50\n"])
@@ -61,4 +61,25 @@ test "asterisks don't excuse a figure that would have fit" {
   old_report = Legacy.print_report(december, sales, 60)
   Legacy.print_report.answer_next(old_report.replace_first("       77", "*********"))
   expect write(december, sales, 60) fails compare.Mismatch { line: 8, .. }
+}
+
+test "an excerpt differs from its report only in its titles and its last line" (
+  drawn: List<Sample>,
+  page_length: ShortPage,
+) {
+  written = write(december, samples.of_any_size(drawn), page_length)
+  expect written.as_excerpt() == samples.retitled(written.text)
+}
+
+test "a name that reads like a title is left alone in an excerpt" {
+  sales = from_csv("SALES REPORT FOR 2026-12,END OF REPORT,P,2026-12-01,A,1,1")
+  expect write(december, sales, 60)
+    .as_excerpt()
+    .contains("\nRegion: SALES REPORT FOR 2026-12\n  Branch: END OF REPORT\n")
+}
+
+test "the extractor refuses an excerpt" (drawn: List<Sample>, page_length: ShortPage) {
+  expect Legacy.extract(
+    write(december, samples.small(drawn), page_length).as_excerpt()
+  ) fails legacy.Unreadable { reason: "page 1: the page's title or number is wrong" }
 }

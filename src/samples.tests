@@ -50,3 +50,9 @@ pub fn small(samples: [Sample]) -> List<Sale> {
     cents: sample.cents % 10_000_000,
   }))
 }
+
+// What a December report of these sales would be as an excerpt. That title is a letter longer.
+pub fn retitled(report: Str) -> Text {
+  titled = report.replace("SALES REPORT FOR 2026-12 ", "SALES EXCERPT FOR 2026-12")
+  "{titled.trim_suffix("END OF REPORT\n")}END OF EXCERPT\n"
+}

@@ -3,13 +3,14 @@ part of report
 // What paging proves of the pages is also true of the lines that show them.
 proof fn text_keeps_the_rules(
   printed: [[[u8]]],
+  kind: layout.Kind,
   pages: [Page],
   columns: Columns,
   page_length: Int,
 ) {
   require printed.size == pages.size
   require every at, page in pages {
-    layout.shows_page(printed[at], page, at == 0, at + 1 == pages.size, columns)
+    layout.shows_page(printed[at], kind, page, at == 0, at + 1 == pages.size, columns)
   }
 
   require every at, page in pages {
