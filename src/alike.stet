@@ -124,9 +124,19 @@ pub fn warnings(export: Export) -> List<Text> {
 }
 
 fn warning(level: Level, set: [FirstRow]) -> Text {
-  names = set.map(row => "\"{escaped(row.group.name)}\" (line {row.line})")
+  names = set.map(row => "{quoted(row.group.name)} (line {row.line})")
   "{level.plural} look alike: {names.join(", ")}"
 }
+
+// Returns a line for each other name that looks like the one that was asked for, in the report's
+// order.
+pub fn hints(level: Level, asked: Str, names: Set<Text>) -> List<Text> {
+  looks = appearance(asked)
+  others = names.keys().filter(name => name != asked and appearance(name) == looks)
+  others.sorted().map(name => "{level.name} {quoted(name)} looks like {quoted(asked)}")
+}
+
+pub fn quoted(name: Str) -> Text { "\"{escaped(name)}\"" }
 
 // Spells out what the eye would miss, so that the names in a set can be told apart.
 fn escaped(name: Str) -> Text {

@@ -1,0 +1,64 @@
+import ./samples { from_csv }
+
+// Each invoice is the row's position.
+fn month() -> List<Sale> {
+  groups = [
+    "North,Newport",
+    "South,Newport",
+    "South,NEWPORT",
+    "South,Bath",
+    "South,Newport",
+    "SOUTH,Newport",
+    "SOUTH,Hove",
+    "South,New\u{a0}port",
+    "South East,Bath",
+  ]
+  var rows = ""
+  for at, group in groups { rows.add("{group},P,2026-12-01,{at},1,1\n") }
+  from_csv(rows)
+}
+
+fn invoices(region: Str, branch: Text? = none) -> Text {
+  choose(month(), Selection { region, branch }).map(sale => sale.invoice).join(" ")
+}
+
+fn refusal(region: Str, branch: Text? = none) -> List<Text> {
+  _ = invoices(region, branch) catch NoSales(e) { return e.messages }
+  []
+}
+
+test "only the very same names are chosen" {
+  expect invoices("South") == "1 2 3 4 7"
+  expect invoices("South", "Newport") == "1 4"
+  expect invoices("North", "Newport") == "0"
+}
+
+test "a missing region is reported with each that looks like it, and no branch" {
+  expect refusal("south", each(none, "Newport", "newport")) == [
+    `no sales for region "south"`,
+    `region "SOUTH" looks like "south"`,
+    `region "South" looks like "south"`,
+  ]
+  expect refusal("West") == [`no sales for region "West"`]
+  expect choose([], Selection { region: "West" }) fails NoSales { .. }
+}
+
+test "a missing branch is reported with the look-alikes in its own region" {
+  expect refusal("North", "Bath") == [`no sales for branch "Bath"`]
+  expect refusal("South", "newport") == [
+    `no sales for branch "newport"`,
+    `region "SOUTH" looks like "South"`,
+    `branch "NEWPORT" looks like "newport"`,
+    `branch "Newport" looks like "newport"`,
+    `branch "New\u{a0}port" looks like "newport"`,
+  ]
+  expect refusal("South", "hove")
+    == [`no sales for branch "hove"`, `region "SOUTH" looks like "South"`]
+}
+
+test "a name that no sale could have matches nothing" {
+  expect refusal("") == [`no sales for region ""`]
+  expect refusal("North", "") == [`no sales for branch ""`]
+  expect refusal("North\n")
+    == [`no sales for region "North\u{a}"`, `region "North" looks like "North\u{a}"`]
+}
