@@ -55,11 +55,24 @@ Regions are compared with each other, branches within one region, and products w
 Invoices aren't compared. **Neither misspellings nor letters from another alphabet are caught,** so
 there's no warning of "Cafe" beside "Café", or of a Cyrillic "о" in "North".
 
+### An excerpt for a region or a branch
+`--region NAME`, with or without `--branch NAME`, prints the report that those sales alone would
+give, from page 1. It's titled `SALES EXCERPT FOR` and ends `END OF EXCERPT`, so the extractor
+refuses it. That report is checked like any other, and standard error begins `excerpt: 3 of 9 sales`.
+
+Names have to match exactly. If no sale does, nothing is printed, and any look-alike is named:
+
+    salesreport: no sales for region "north"
+    salesreport: region "North" looks like "north"
+
+The whole file is still validated, compared with the expected figures and searched for look-alikes.
+Each option may be given once. Write a name that begins with a dash as `--region=-North`.
+
 ### Exit codes
 | Exit code | Meaning |
 |-|-|
-| 0 | The report was checked and printed |
-| 1 | The sales are invalid, or differ from an expected figure |
+| 0 | The report was checked, and it or what was asked for in its place was printed |
+| 1 | The sales are invalid or differ from an expected figure, or none matches an excerpt |
 | 2 | An option is wrong, or the input can't be read |
 | 3 | The output is incomplete |
 | 4 | The old printer or the extractor disagreed, so nothing was printed |

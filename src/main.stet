@@ -1,16 +1,18 @@
 // salesreport --month YYYY-MM [--page-length LINES]
-//             [--expect-sales N] [--expect-amount AMOUNT] [FILE]
+//             [--expect-sales N] [--expect-amount AMOUNT]
+//             [--region NAME [--branch NAME]] [FILE]
 import cli
 import io
 import system
 import time
 import ./alike
 import ./compare
+import ./excerpt { Selection }
 import ./ledger { SaleCount }
 import ./legacy
 import ./paging { PageLength }
 import ./report { Report }
-import ./sales { Export, WrittenAmount }
+import ./sales { Export, Sale, WrittenAmount }
 
 // Python's dates have no year 0.
 type Month = time.YearMonth where it.year >= 1, "must be 0001-01 or later"
@@ -25,19 +27,38 @@ data Options {
   expect_sales: List<SaleCount>,  // print nothing unless there are this many sales
   // print nothing unless this is the grand total, net of refunds
   expect_amount: List<WrittenAmount>,
-}
+
+  region: Text?,  // print an excerpt, with just this region's sales
+  branch: Text?,  // narrow the excerpt to this branch of the region
+} where branch is none or region is not none, "--branch needs --region"
 
 Options is cli.Cli {
   file as "FILE",
   month as "--month YYYY-MM",
   page_length as "--page-length LINES",
   expect_sales as "--expect-sales N",
-  expect_amount as "--expect-amount AMOUNT"
+  expect_amount as "--expect-amount AMOUNT",
+  region as "--region NAME",
+  branch as "--branch NAME"
+}
+
+// The parser can only refuse repeats of every option or of none, and its help says of a list that
+// it can be repeated. So these are counted here. A value that looks like an option never stands
+// alone.
+fn repeated_option() -> Str? {
+  arguments = Env.args()
+  before_operands = arguments[..arguments.find_where(word => word == "--") else arguments.size]
+  for option in ["--region", "--branch"] {
+    if before_operands.count(word => word.cut('=').0 == option) > 1 { return option }
+  }
+
+  none
 }
 
 table Problem      | exit_code: u8 {
   invalid_sales    | 1
   unexpected_sales | 1
+  no_sales         | 1
   unreadable_input | 2
   lost_output      | 3
   failed_check     | 4
@@ -62,7 +83,32 @@ fn read_sales(options: Options) -> Export {
   }
 }
 
-fn log_summary(written: Report, sale_count: Int) {
+fn choose_sales(all_read: [Sale], selection: Selection) -> List<Sale> {
+  excerpt.choose(all_read, selection) catch e {
+    messages = e.messages.map(message => system.unquoted_line(message))
+    fail Failure { problem: :no_sales, messages }
+  }
+}
+
+fn checked_report(options: Options, listed: [Sale]) -> Report {
+  report.write(options.month, listed, options.page_length) catch e {
+    message: LogLine = match e {
+      compare.Mismatch(mismatch) => "{mismatch}"
+      legacy.Unreadable(refusal) => "the extractor refused the report: {refusal.reason}"
+      report.NotRecovered(_) => "the extractor didn't recover the sales that were given"
+    }
+
+    fail Failure { problem: :failed_check, messages: [message] }
+  }
+}
+
+fn print(text: Str) {
+  io.write_stdout(text) catch e {
+    fail Failure { problem: :lost_output, messages: ["the output is incomplete: {e}"] }
+  }
+}
+
+fn log_checks(written: Report, sale_count: Int) {
   Log.line("pages: {written.pages.size}; sales: {sale_count}, all recovered by the extractor")
   if written.restored_figures == 0 {
     Log.line("the report is identical to the old printer's")
@@ -122,21 +168,18 @@ fn run(options: Options) {
     fail Failure { problem: :unexpected_sales, messages }
   }
 
-  written = report.write(options.month, export.sales, options.page_length) catch e {
-    message: LogLine = match e {
-      compare.Mismatch(mismatch) => "{mismatch}"
-      legacy.Unreadable(refusal) => "the extractor refused the report: {refusal.reason}"
-      report.NotRecovered(_) => "the extractor didn't recover the sales that were given"
-    }
-
-    fail Failure { problem: :failed_check, messages: [message] }
+  if options.region is some(region) {
+    chosen = choose_sales(export.sales, Selection { region, branch: options.branch })
+    written = checked_report(options, chosen)
+    print(written.as_excerpt())
+    Log.line("excerpt: {chosen.size} of {export.sales.size} sales")
+    log_checks(written, chosen.size)
+  } else {
+    written = checked_report(options, export.sales)
+    print(written.text)
+    log_checks(written, export.sales.size)
   }
 
-  io.write_stdout(written.text) catch e {
-    fail Failure { problem: :lost_output, messages: ["the output is incomplete: {e}"] }
-  }
-
-  log_summary(written, export.sales.size)
   log_warnings(alike.warnings(export))
 }
 
@@ -149,6 +192,12 @@ fn main() -> u8 {
   claim run.calls.size <= 1
 
   options = cli.read<Options>("salesreport") catch e { return cli.report(e) }
+  if repeated_option() is some(option) {
+    return cli.report(
+      cli.invalid("salesreport", system.unquoted_line("{option} can only be given once"))
+    )
+  }
+
   run(options) catch e {
     for message in e.messages { Log.line("salesreport: {message}") }
     return e.problem.exit_code

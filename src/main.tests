@@ -245,3 +245,186 @@ test "there's no warning of invoices, or without a report" with scenarios {
       == refusal(1, "sales: expected 3, but found 2")
   })
 }
+
+const nine_sales = """
+  North,Leeds,Bolts,2026-12-01,INV-1001,1200,1234.50
+  South,Brighton,"Hinges, brass",2026-12-02,INV-1002,40,318.00
+  North,York,Nuts,2026-12-02,INV-1003,5000,425.00
+  North,Leeds,Washers,2026-12-04,INV-1004,800,64.80
+  North,Leeds,Bolts,2026-12-09,CRN-0017,-50,-51.44
+  South,Brighton,"Hinges, brass",2026-12-11,INV-1005,12,95.40
+  North,York,Nuts,2026-12-15,INV-1006,250,21.25
+  South,Brighton,Padlocks,2026-12-18,INV-1007,6,143.94
+  North,York,Nuts,2026-12-22,INV-1008,1000,85.00
+
+  """
+
+test "an excerpt is the report of one region, and the expected figures are the whole file's"
+    with scenarios {
+  stdout = """
+    SALES EXCERPT FOR 2026-12                                         Page 1
+
+    Region / Branch / Product / Sale                Quantity          Amount
+    ------------------------------------------------------------------------
+    Region: South
+      Branch: Brighton
+        Product: Hinges, brass
+          2026-12-02  INV-1002                            40          318.00
+          2026-12-11  INV-1005                            12           95.40
+        Total for Hinges, brass                           52          413.40
+    ------------------------------------------------------------------------
+    Carried forward                                       52          413.40
+    \u{c}SALES EXCERPT FOR 2026-12                                         Page 2
+
+    Region / Branch / Product / Sale                Quantity          Amount
+    ------------------------------------------------------------------------
+    Brought forward                                       52          413.40
+    Region (continued): South
+      Branch (continued): Brighton
+        Product: Padlocks
+          2026-12-18  INV-1007                             6          143.94
+        Total for Padlocks                                 6          143.94
+      Total for Brighton                                  58          557.34
+    Total for South                                       58          557.34
+    ------------------------------------------------------------------------
+    Carried forward                                       58          557.34
+    \u{c}SALES EXCERPT FOR 2026-12                                         Page 3
+
+    Region / Branch / Product / Sale                Quantity          Amount
+    ------------------------------------------------------------------------
+    Brought forward                                       58          557.34
+    GRAND TOTAL                                           58          557.34
+    ------------------------------------------------------------------------
+    END OF EXCERPT
+
+    """
+  options = "--page-length 14 --region South --expect-sales 9 --expect-amount 2336.45"
+  with_tool(() => {
+    expect run_command("--month 2026-12 {options}", input: header + nine_sales) == CommandResult {
+      stdout,
+      stderr: "excerpt: 3 of 9 sales\npages: 3; sales: 3, all recovered by the extractor\n"
+        + "the report is identical to the old printer's\n",
+    }
+  })
+}
+
+test "a branch's excerpt leaves out its look-alike, and its namesake in another region"
+    with scenarios {
+  rows = """
+    North,Newport,Bolts,2026-12-01,INV-1,1,1.00
+    South,Newport,Bolts,2026-12-02,INV-2,2,2.00
+    South,NEWPORT,Bolts,2026-12-03,INV-3,4,4.00
+    South,Bath,Nuts,2026-12-04,INV-4,8,8.00
+    South,Newport,Nuts,2026-12-05,INV-5,16,16.00
+
+    """
+  stdout = """
+    SALES EXCERPT FOR 2026-12                                         Page 1
+
+    Region / Branch / Product / Sale                Quantity          Amount
+    ------------------------------------------------------------------------
+    Region: South
+      Branch: Newport
+        Product: Bolts
+          2026-12-02  INV-2                                2            2.00
+        Total for Bolts                                    2            2.00
+        Product: Nuts
+          2026-12-05  INV-5                               16           16.00
+        Total for Nuts                                    16           16.00
+      Total for Newport                                   18           18.00
+    Total for South                                       18           18.00
+
+    GRAND TOTAL                                           18           18.00
+    ------------------------------------------------------------------------
+    END OF EXCERPT
+
+    """
+  with_tool(() => {
+    ran = run_command("--month 2026-12 --region South --branch Newport", input: header + rows)
+    expect ran == CommandResult {
+      stdout,
+      stderr: """
+        excerpt: 2 of 5 sales
+        pages: 1; sales: 2, all recovered by the extractor
+        the report is identical to the old printer's
+        branches look alike: "NEWPORT" (line 4), "Newport" (line 3)
+
+        """,
+    }
+  })
+}
+
+test "sales outside an excerpt don't widen it, but their names are still warned of" with scenarios {
+  input = header + north + south + "south,Hove,Nuts,2026-12-09,A-3,1,1000000000\n"
+  with_tool(() => {
+    ran = run_command("--month 2026-12 --region North", input: input)
+    expect ran.stdout == samples.retitled(Legacy.print_report(december, from_csv(north), 60))
+    expect ran.stderr.ends_with(
+      "printer's\nregions look alike: \"South\" (line 3), \"south\" (line 4)\n"
+    )
+  })
+}
+
+test "no excerpt is printed if no sale matches" with scenarios {
+  (options, message, hint) = each(
+    ("--region north", `no sales for region "north"`, `region "North" looks like "north"`),
+    (
+      "--region North --branch leeds",
+      `no sales for branch "leeds"`,
+      `branch "Leeds" looks like "leeds"`,
+    ),
+  )
+
+  with_tool(() => {
+    expect run_command("--month 2026-12 {options}", input: header + nine_sales)
+      == refusal(1, "{message}\nsalesreport: {hint}")
+  })
+}
+
+test "the whole file is checked before any sales are chosen" with scenarios {
+  options = "--month 2026-12 --region {each("North", "Nowhere")}"
+  with_tool(() => {
+    expect run_command(options, input: header + north + south.replace("-12-", "-11-"))
+      == refusal(1, "line 3: 2026-11-09 isn't in 2026-12")
+    expect run_command("{options} --expect-sales 1 sales.csv")
+      == refusal(1, "sales: expected 1, but found 2")
+    expect run_command("{options} --expect-amount 1234.50 sales.csv")
+      == refusal(1, "amount: expected 1,234.50, but found 1,234.45")
+  })
+}
+
+test "options that don't go together are refused before anything is read" with scenarios {
+  (options, message) = each(
+    ("--branch Leeds", "--branch needs --region"),
+    ("--region North --region South", "--region can only be given once"),
+    ("--region=North --region North", "--region can only be given once"),
+    ("--region North --branch Leeds --branch York", "--branch can only be given once"),
+  )
+
+  with_tool(() => {
+    ran = run_command("--month 2026-12 {options}", input: each("", header + nine_sales))
+    expect ran.exit_code == 2 and ran.stdout == "" and ran.stderr.contains(message)
+  })
+}
+
+test "only a second use of the option itself is a repeat" with scenarios {
+  with_tool(() => {
+    expect run_command("--month 2026-11 --month 2026-12 --region North sales.csv").exit_code == 0
+    expect run_command("--month 2026-12 --region=--region sales.csv")
+      == refusal(1, `no sales for region "--region"`)
+    expect run_command("--month 2026-12 --region North -- --region")
+      == refusal(2, `"--region": no such file or folder`)
+    expect run_command("--month 2026-12 --branch -- --region A --region B").exit_code == 2
+  })
+}
+
+test "nothing is printed unless the report behind it passes both checks" with scenarios {
+  options = "--month 2026-12 --region North sales.csv"
+  with_tool(() => {
+    Legacy.print_report.answer_next("")
+    expect run_command(options) is CommandResult { exit_code: 4, stdout: "", .. }
+    Legacy.extract.answer_next([])
+    expect run_command(options)
+      == refusal(4, "the extractor didn't recover the sales that were given")
+  })
+}
