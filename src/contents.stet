@@ -1,9 +1,18 @@
 // Reads the totals of the regions and branches off a report's pages, and notes where each group is.
 import ./outline { Figures, Group }
 import ./paging { Page }
+import ./sales { Name }
 
 // The groups are a region and its branch, a region alone, or none for the grand total.
 pub data Total { groups: List<Group>, first_page: Int, last_page: Int, figures: Figures }
+
+pub fn Total.region(self) -> Name? { @groups.get(0)?.name }
+pub fn Total.branch(self) -> Name? { @groups.get(1)?.name }
+
+// Whether this is the total of the region that the other is in.
+pub fn Total.closes(self, other: Total) -> Bool {
+  @groups.size == 1 and @region() == other.region()
+}
 
 // Returns them in the report's order, so a region follows its branches.
 pub fn totals(pages: [Page]) -> List<Total> {

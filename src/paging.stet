@@ -17,7 +17,7 @@ pub type PageLength = Int where it >= min_page_length
 pub data Page { brought_forward: Figures, rows: List<Row>, carried_forward: Figures }
 
 // Only the first page has no brought-forward line.
-fn room_for_rows(page_length: PageLength, is_first: Bool) -> Int {
+pub fn room_for_rows(page_length: PageLength, is_first: Bool) -> Int {
   page_length - header_lines - footer_lines - (if is_first { 0 } else { 1 })
 }
 
