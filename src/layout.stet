@@ -7,7 +7,7 @@ import ./paging { Page, footer_lines, header_lines }
 import ./sales { is_one_line, name_is_one_line }
 
 const label_width = 45
-const gutter = "  "
+pub const gutter = "  "
 pub const form_feed = "\u{c}"
 
 // What a text calls itself, in each page's title and in its last line. The extractor only reads one
@@ -15,7 +15,17 @@ pub const form_feed = "\u{c}"
 pub table Kind | word: Str {
   report       | "REPORT"
   excerpt      | "EXCERPT"
+  summary      | "SUMMARY"
 }
+
+pub fn Kind.title_line(self, month: time.YearMonth, page_number: Int, page_width: Int) -> Text {
+  claim is_one_line(result)
+
+  title = "SALES {@word} FOR {month}"
+  title + "Page {page_number}".pad_start(page_width - title.size)
+}
+
+pub fn Kind.last_line(self) -> Text { "END OF {@word}" }
 
 // The widths of the two columns of figures.
 pub data Columns { quantity: Int, amount: Int }
@@ -81,7 +91,7 @@ spec fn are_narrowest(columns: Columns, pages: [Page]) -> Bool {
   }
 }
 
-fn quantity_text(figures: Figures) -> Text {
+pub fn quantity_text(figures: Figures) -> Text {
   claim result == decimal_with_commas(figures.quantity)
 
   figures.quantity.text().with_commas()
@@ -129,7 +139,7 @@ pub fn Columns.fitting(pages: [Page]) -> Columns {
   columns
 }
 
-fn Columns.widen_for(edit self, figures: Figures) {
+pub fn Columns.widen_for(edit self, figures: Figures) {
   claim if old self == usual_columns { (self == usual_columns) == fits(figures) }
   claim @quantity == max(old @quantity, decimal_with_commas(figures.quantity).size)
   claim @amount == max(old @amount, written_amount(figures.cents).size)
@@ -276,13 +286,12 @@ fn Columns.header(
 ) -> [Text; header_lines] {
   claim every line in result { is_one_line(line) }
 
-  title = "SALES {kind.word} FOR {month}"
-  number = "Page {page_number}".pad_start(@page_width() - title.size)
-  ["{title}{number}", "", @line("Region / Branch / Product / Sale", "Quantity", "Amount"), @rule()]
+  title = kind.title_line(month, page_number, @page_width())
+  [title, "", @line("Region / Branch / Product / Sale", "Quantity", "Amount"), @rule()]
 }
 
 fn Columns.footer(self, kind: Kind, page: Page, is_last: Bool) -> [Text; footer_lines] {
-  if is_last { return [@rule(), "END OF {kind.word}"] }
+  if is_last { return [@rule(), kind.last_line()] }
   [@rule(), @figures_line("Carried forward", page.carried_forward)]
 }
 
@@ -308,7 +317,7 @@ fn Columns.page_lines(
   lines
 }
 
-fn page_text(lines: [Text]) -> Text {
+pub fn page_text(lines: [Text]) -> Text {
   proved require every line in lines { is_one_line(line) }
 
   claim lines_on(result) == lines and not result.has('\u{c}')
