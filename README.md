@@ -55,6 +55,21 @@ Regions are compared with each other, branches within one region, and products w
 Invoices aren't compared. **Neither misspellings nor letters from another alphabet are caught,** so
 there's no warning of "Cafe" beside "Café", or of a Cyrillic "о" in "North".
 
+### A summary with page numbers
+`--summary` prints each branch's and region's total in place of the report, with its pages in the
+report at the same `--page-length`, from its first heading to its subtotal. For the example above:
+
+    Region / Branch                         Pages   Quantity          Amount
+    ------------------------------------------------------------------------
+    Region: North
+      Leeds                                     1      1,950        1,247.86
+      York                                    1-2      6,250          531.25
+    Total for North                           1-2      8,200        1,779.11
+
+It's paged as the report is, but is titled `SALES SUMMARY FOR` and ends `END OF SUMMARY`, so the
+extractor refuses it. The month's report is still checked. Standard error begins `summary pages: 1`,
+and the messages after that are about the report.
+
 ### An excerpt for a region or a branch
 `--region NAME`, with or without `--branch NAME`, prints the report that those sales alone would
 give, from page 1. It's titled `SALES EXCERPT FOR` and ends `END OF EXCERPT`, so the extractor
@@ -66,7 +81,8 @@ Names have to match exactly. If no sale does, nothing is printed, and any look-a
     salesreport: region "North" looks like "north"
 
 The whole file is still validated, compared with the expected figures and searched for look-alikes.
-Each option may be given once. Write a name that begins with a dash as `--region=-North`.
+Each option may be given once, and neither with `--summary`. Write a name that begins with a dash as
+`--region=-North`.
 
 ### Exit codes
 | Exit code | Meaning |

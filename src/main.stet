@@ -1,6 +1,6 @@
 // salesreport --month YYYY-MM [--page-length LINES]
 //             [--expect-sales N] [--expect-amount AMOUNT]
-//             [--region NAME [--branch NAME]] [FILE]
+//             [--summary | --region NAME [--branch NAME]] [FILE]
 import cli
 import io
 import system
@@ -13,6 +13,7 @@ import ./legacy
 import ./paging { PageLength }
 import ./report { Report }
 import ./sales { Export, Sale, WrittenAmount }
+import ./summary
 
 // Python's dates have no year 0.
 type Month = time.YearMonth where it.year >= 1, "must be 0001-01 or later"
@@ -28,9 +29,12 @@ data Options {
   // print nothing unless this is the grand total, net of refunds
   expect_amount: List<WrittenAmount>,
 
+  summary: Bool,  // print each region's and branch's total and pages, in place of the report
   region: Text?,  // print an excerpt, with just this region's sales
   branch: Text?,  // narrow the excerpt to this branch of the region
-} where branch is none or region is not none, "--branch needs --region"
+}
+  where branch is none or region is not none, "--branch needs --region",
+    not summary or region is none, "--summary can't be used with --region or --branch"
 
 Options is cli.Cli {
   file as "FILE",
@@ -176,7 +180,14 @@ fn run(options: Options) {
     log_checks(written, chosen.size)
   } else {
     written = checked_report(options, export.sales)
-    print(written.text)
+    if options.summary {
+      summarized = summary.write(written)
+      print(summarized.text)
+      Log.line("summary pages: {summarized.page_count}")
+    } else {
+      print(written.text)
+    }
+
     log_checks(written, export.sales.size)
   }
 

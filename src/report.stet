@@ -13,6 +13,7 @@ import ./sales { Sale, in_report_order }
 // Only `write` makes one, so it has passed the comparison and the extraction.
 pub type Report {
   pub readonly month: time.YearMonth,
+  pub readonly page_length: PageLength,
   pub readonly pages: List<Page>,
   pub readonly columns: Columns,
   pub readonly text: Text,
@@ -113,7 +114,7 @@ pub fn write(month: time.YearMonth, sales: [Sale], page_length: PageLength) -> R
     compare.restored_figures(text, Legacy.print_report(month, sales, page_length), columns)
   if Legacy.extract(text) != ordered { fail NotRecovered {} }
 
-  Report { month, pages, columns, text, restored_figures }
+  Report { month, page_length, pages, columns, text, restored_figures }
 }
 
 // Returns the same pages, under a title that says that they aren't the whole month.
