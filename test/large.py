@@ -8,6 +8,18 @@ import sys
 COUNT = int(sys.argv[1]) if len(sys.argv) > 1 else 100_000
 
 
+def check_excerpt(command, rows, prefix):
+    """An excerpt is the report of a file that has only its own rows, under another title."""
+    chosen = [row for row in rows if row.startswith(prefix)]
+    text = "\n".join(rows[:1] + chosen)
+    alone = subprocess.run(command[:3], input=text, capture_output=True, text=True)
+    ran = subprocess.run(command, input="\n".join(rows), capture_output=True, text=True)
+    assert (alone.returncode, ran.returncode) == (0, 0), ran.stderr
+    assert ran.stderr == f"excerpt: {len(chosen)} of {COUNT} sales\n{alone.stderr}"
+    retitled = alone.stdout.replace("REPORT FOR 2026-12 ", "EXCERPT FOR 2026-12")
+    assert ran.stdout == retitled.replace("END OF REPORT", "END OF EXCERPT")
+
+
 def check(max_amount, expected_notice):
     draw = random.Random(1).randint
     rows, total = ["region,branch,product,date,invoice,quantity,amount"], 0
@@ -24,6 +36,9 @@ def check(max_amount, expected_notice):
     assert ran.stdout.count("INV-") == COUNT
     assert max(page.count("\n") for page in ran.stdout.split("\f")) == 60
     assert ran.stdout.split("\n")[-4].split() == ["GRAND", "TOTAL", f"{COUNT:,}", f"{total:,}.00"]
+
+    for options, prefix in [(["--region=R1"], "R1,"), (["--region=R1", "--branch=B1"], "R1,B1,")]:
+        check_excerpt(command + options, rows, prefix)
 
     short = subprocess.run(command, input="\n".join(rows[:-1000]), capture_output=True, text=True)
     assert (short.returncode, short.stdout) == (1, "")
