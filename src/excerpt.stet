@@ -7,7 +7,25 @@ pub data Selection { region: Text, branch: Text? = none }
 
 pub data NoSales { messages: List<Text> }
 
+pub spec fn is_asked_for(sale: Sale, region: Str, branch: Text?) -> Bool {
+  sale.region == region and if branch is some(name) { sale.branch == name }
+}
+
 pub fn choose(sales: [Sale], selection: Selection) -> List<Sale> {
+  claim if succeeds {
+    result == sales.filter(sale => is_asked_for(sale, selection.region, selection.branch))
+  }
+
+  claim succeeds == any sale in sales { is_asked_for(sale, selection.region, selection.branch) }
+
+  // A manager never sees another's sales, and never misses one of their own, even a repeated one.
+  claim if succeeds {
+    every sale: Sale {
+      is_own = is_asked_for(sale, selection.region, selection.branch)
+      result.count_of(sale) == if is_own { sales.count_of(sale) } else { 0 }
+    }
+  }
+
   Selection { region, branch } = selection
   chosen = sales.filter(sale => sale.region == region and (branch is none or branch == sale.branch))
   if chosen.is_empty() { fail no_sales(sales, selection) }

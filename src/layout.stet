@@ -18,8 +18,16 @@ pub table Kind | word: Str {
   summary      | "SUMMARY"
 }
 
+pub spec fn is_title(line: [u8], kind: Kind) -> Bool {
+  match kind {
+    :report => line.starts_with("SALES REPORT FOR ")
+    :excerpt => line.starts_with("SALES EXCERPT FOR ")
+    :summary => line.starts_with("SALES SUMMARY FOR ")
+  }
+}
+
 pub fn Kind.title_line(self, month: time.YearMonth, page_number: Int, page_width: Int) -> Text {
-  claim is_one_line(result)
+  claim is_title(result, self) and is_one_line(result)
 
   title = "SALES {@word} FOR {month}"
   title + "Page {page_number}".pad_start(page_width - title.size)
@@ -253,6 +261,7 @@ pub spec fn shows_page(
 ) -> Bool {
   top = 4 + Int(not is_first)
   lines.size == top + page.rows.size + 2
+    and is_title(lines[0], kind)
     and (is_first or lines[4] == forward_line("Brought forward", page.brought_forward, columns))
     and (every at, row in page.rows { shows_row(lines[top + at], row, columns) })
     and if is_last {
@@ -284,7 +293,7 @@ fn Columns.header(
   month: time.YearMonth,
   page_number: Int,
 ) -> [Text; header_lines] {
-  claim every line in result { is_one_line(line) }
+  claim is_title(result[0], kind) and every line in result { is_one_line(line) }
 
   title = kind.title_line(month, page_number, @page_width())
   [title, "", @line("Region / Branch / Product / Sale", "Quantity", "Amount"), @rule()]

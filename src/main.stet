@@ -130,26 +130,39 @@ fn log_warnings(warnings: [Text]) {
   for warning in warnings { Log.line(system.unquoted_line(warning)) }
 }
 
+spec fn asked_for(all_read: [Sale], options: Options) -> [Sale] {
+  region = options.region else return all_read
+  all_read.filter(sale => excerpt.is_asked_for(sale, region, options.branch))
+}
+
 fn run(options: Options) {
-  // The only text that's printed is a report that passed its checks, of all the sales that were
-  // read, with the month and the page length that were asked for.
+  // The only text that's printed is a report that passed its checks, or its excerpt or summary if
+  // that was asked for. It has the month, the page length and just the sales that were asked for.
   claim before io.write_stdout(bytes) {
     any report.write(month, listed, page_length) returned checked {
-      bytes == checked.text.bytes
-        and month == options.month
+      month == options.month
         and page_length == options.page_length
-        and any read_sales(_) returned all_read { listed == all_read.sales }
+        and (any read_sales(_) returned all_read { listed == asked_for(all_read.sales, options) })
+        and if options.region is not none {
+          any Report.as_excerpt(source) returned text { source == checked and bytes == text.bytes }
+        } else if options.summary {
+          any summary.write(source) returned summarized {
+            source == checked and bytes == summarized.text.bytes
+          }
+        } else {
+          bytes == checked.text.bytes
+        }
     }
   }
 
-  // Those sales come to every figure that was given for them.
+  // The whole file's sales come to every figure that was given for them.
   claim before io.write_stdout(_) {
-    every report.write(_, listed, _) returned _ {
-      ledger.agrees(listed, options.expect_sales, options.expect_amount)
+    every read_sales(_) returned all_read {
+      ledger.agrees(all_read.sales, options.expect_sales, options.expect_amount)
     }
   }
 
-  // It only succeeds if the report was printed, once and in full.
+  // It only succeeds if that text was printed, once and in full.
   claim if succeeds {
     io.write_stdout.calls.size == 1 and io.write_stdout returned _
   }

@@ -19,6 +19,7 @@ pub type Report {
   pub readonly text: Text,
   pub readonly restored_figures: Int,  // How many the old printer shows as asterisks.
 }
+  claim are_sound(@pages, @page_length)
 
 pub data NotRecovered {}
 
@@ -29,6 +30,15 @@ spec fn account_for(pages: [Page], sales: [Sale]) -> Bool {
   is_permutation(sales_in(listed), sales)
     and all_right(listed, sales)
     and totals_each_once(listed, sales)
+}
+
+// Whether the pages fit the paper, end with figures and bring forward what was carried forward.
+spec fn are_sound(pages: [Page], page_length: Int) -> Bool {
+  pages.size > 0
+    and (every at, page in pages {
+      paging.ends_with_figures(page) and page.rows.size + 6 + Int(at > 0) <= page_length
+    })
+    and every at in 1..pages.size { pages[at].brought_forward == pages[at - 1].carried_forward }
 }
 
 // Whether the line above a page's footer is a sale or a total, and so not a heading or a blank.
@@ -75,6 +85,16 @@ pub fn write(month: time.YearMonth, sales: [Sale], page_length: PageLength) -> R
     }
   }
 
+  // It keeps what that text was written from, for a summary or an excerpt.
+  claim if succeeds {
+    result.month == month
+      and result.page_length == page_length
+      and (paging.paginate(_, _) returned result.pages)
+      and account_for(result.pages, sales)
+      and result.columns == Columns.fitting(result.pages)
+      and result.text == layout.render(:report, month, result.pages, result.columns)
+  }
+
   // The extractor read this very text, and found each sale once and nothing else.
   claim if succeeds {
     any Legacy.extract(read) returned found { read == result.text and is_permutation(found, sales) }
@@ -118,4 +138,24 @@ pub fn write(month: time.YearMonth, sales: [Sale], page_length: PageLength) -> R
 }
 
 // Returns the same pages, under a title that says that they aren't the whole month.
-pub fn Report.as_excerpt(self) -> Text { layout.render(:excerpt, @month, @pages, @columns) }
+pub fn Report.as_excerpt(self) -> Text {
+  // The text shows just the report's pages, and each is titled as an excerpt.
+  claim printed_pages(result).size == @pages.size and every at, page in @pages {
+    lines = printed_pages(result)[at]
+    layout.shows_page(lines, :excerpt, page, at == 0, at + 1 == @pages.size, @columns)
+  }
+
+  // No page is longer than the paper, and none strands a heading.
+  claim every lines in printed_pages(result) {
+    lines.size <= @page_length and ends_below_its_headings(lines)
+  }
+
+  // What a page carries forward, the next one brings forward.
+  claim every at in 1..printed_pages(result).size {
+    carries_to(printed_pages(result)[at - 1], printed_pages(result)[at])
+  }
+
+  text = layout.render(:excerpt, @month, @pages, @columns)
+  proof text_keeps_the_rules(printed_pages(text), :excerpt, @pages, @columns, @page_length)
+  text
+}

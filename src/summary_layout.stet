@@ -3,6 +3,7 @@ import time
 import ./contents { Total }
 import ./layout { Kind, amount_text, form_feed, gutter, quantity_text }
 import ./outline { Figures }
+import ./sales { is_one_line, name_is_one_line }
 import ./summary_paging { Page, Row, branch_indent, fits_label, label_width }
 
 // The widths of the three columns after the label.
@@ -11,6 +12,8 @@ pub data Columns { pages: Int, figures: layout.Columns }
 const usual_columns = Columns { pages: 11, figures: layout.usual_columns }
 
 fn pages_text(total: Total) -> Text {
+  claim is_one_line(result)
+
   if total.first_page == total.last_page { return "{total.first_page}" }
   "{total.first_page}-{total.last_page}"
 }
@@ -36,6 +39,13 @@ fn Columns.page_width(self) -> Int {
 }
 
 fn Columns.line(self, label: Str, pages: Str, quantity: Str, amount: Str) -> Text {
+  claim if is_one_line(label)
+      and is_one_line(pages)
+      and is_one_line(quantity)
+      and is_one_line(amount) {
+    is_one_line(result)
+  }
+
   [
     label.pad_end(label_width),
     pages.pad_start(@pages),
@@ -45,20 +55,32 @@ fn Columns.line(self, label: Str, pages: Str, quantity: Str, amount: Str) -> Tex
 }
 
 fn Columns.figures_line(self, label: Str, pages: Str, figures: Figures) -> Text {
+  claim if is_one_line(label) and is_one_line(pages) { is_one_line(result) }
+
   @line(label, pages, quantity_text(figures), amount_text(figures))
 }
 
 fn total_label(total: Total) -> Text {
+  claim is_one_line(result)
+
   region = total.region() else return "GRAND TOTAL"
   if total.branch() is some(branch) {
+    proof name_is_one_line(branch)
     return if fits_label(branch) { branch_indent + branch } else { "" }
   }
 
+  proof name_is_one_line(region)
   start = "Total for "
   start + region.first_chars(label_width - start.size)
 }
 
 fn Columns.row_line(self, row: Row) -> Text {
+  claim is_one_line(result)
+
+  if row is :heading(name) | :repeated_heading(name) | :long_name(name) {
+    proof name_is_one_line(name)
+  }
+
   match row {
     :heading(region) => "Region: {region}"
     :repeated_heading(region) => "Region (continued): {region}"
@@ -75,6 +97,8 @@ fn Columns.page_lines(
   number: Int,
   is_last: Bool,
 ) -> List<Text> {
+  claim every line in result { is_one_line(line) }
+
   rule = "-".repeat(@page_width())
   var lines: List<Text> = [
     Kind.summary.title_line(month, number, @page_width()),

@@ -13,11 +13,7 @@ proof fn text_keeps_the_rules(
     layout.shows_page(printed[at], kind, page, at == 0, at + 1 == pages.size, columns)
   }
 
-  require every at, page in pages {
-    paging.ends_with_figures(page) and page.rows.size + 6 + Int(at > 0) <= page_length
-  }
-
-  require every at in 1..pages.size { pages[at].brought_forward == pages[at - 1].carried_forward }
+  require are_sound(pages, page_length)
 
   claim every lines in printed { lines.size <= page_length }
   claim every at, lines in printed { ends_below_its_headings(lines) } by {
