@@ -1,6 +1,9 @@
 // Reads the totals of the regions and branches off a report's pages, and notes where each group is.
-import ./outline { Figures, Group }
-import ./paging { Page }
+part proofs/contents
+
+import ./outline { Figures, Group, Row }
+import ./paging { Page, entries_on }
+import ./reading { Entry, entries, open_below }
 import ./sales { Name }
 
 // The groups are a region and its branch, a region alone, or none for the grand total.
@@ -14,13 +17,81 @@ pub fn Total.closes(self, other: Total) -> Bool {
   @groups.size == 1 and @region() == other.region()
 }
 
+// Whether these groups' innermost has its heading on the page, below the others' and not repeated.
+spec fn is_headed_on(page: Page, groups: [Group]) -> Bool {
+  any entry in entries([], page.rows) {
+    entry.row is :heading(group) and entry.under + [group] == groups
+  }
+}
+
+spec fn is_totaled_on(page: Page, total: Total) -> Bool {
+  any entry in entries([], page.rows) {
+    entry.row is :subtotal(_, figures) and entry.under == total.groups and figures == total.figures
+  }
+}
+
+spec fn starts_on(pages: [Page], number: Int, groups: [Group]) -> Bool {
+  1 <= number <= pages.size
+    and is_headed_on(pages[number - 1], groups)
+    and every earlier in pages[..number - 1] { not is_headed_on(earlier, groups) }
+}
+
+// Whether someone who turns to these pages finds the group's first heading, and then its subtotal.
+pub spec fn has_right_pages(total: Total, pages: [Page]) -> Bool {
+  if total.groups.is_empty() {
+    return total.first_page == 1 and total.last_page == pages.size
+  }
+
+  starts_on(pages, total.first_page, total.groups)
+    and total.first_page <= total.last_page <= pages.size
+    and is_totaled_on(pages[total.last_page - 1], total)
+}
+
+pub spec data Sum { groups: List<Group>, figures: Figures }
+
+// All of the totals among the entries, apart from the products'.
+pub spec fn sums_in(listed: [Entry]) -> [Sum] {
+  listed.flat_map(entry => match entry.row {
+    :subtotal(group, figures) if group.level != :product => [Sum { groups: entry.under, figures }]
+    :grand_total(figures) => [Sum { groups: [], figures }]
+    else => []
+  })
+}
+
+pub spec fn sums_of(listed: [Total]) -> [Sum] {
+  listed.map(total => Sum { groups: total.groups, figures: total.figures })
+}
+
 // Returns them in the report's order, so a region follows its branches.
 pub fn totals(pages: [Page]) -> List<Total> {
+  claim sums_of(result) == sums_in(entries_on(pages))
+  claim every total in result { has_right_pages(total, pages) }
+
   var found = List<Total>(), first_pages = Map<List<Group>, Int>()
   for at, page in pages {
+    invariant sums_of(found) == sums_in(entries_on(pages[..at]))
+    invariant every total in found { has_right_pages(total, pages) }
+    invariant every groups, first in first_pages { first <= at and starts_on(pages, first, groups) }
+    invariant every earlier in pages[..at] { has_headings(first_pages, entries([], earlier.rows)) }
+
     number = at + 1
     var open = List<Group>()
-    for row in page.rows {
+    for done, row in page.rows {
+      invariant open == open_below([], page.rows[..done])
+      invariant sums_of(found)
+        == sums_in(entries_on(pages[..at])) + sums_in(entries([], page.rows[..done]))
+      invariant every total in found { has_right_pages(total, pages) }
+      invariant every groups, first in first_pages {
+        first <= number and starts_on(pages, first, groups)
+      }
+
+      invariant every earlier in pages[..at] {
+        has_headings(first_pages, entries([], earlier.rows))
+      }
+
+      invariant has_headings(first_pages, entries([], page.rows[..done]))
+
+      proof row_is_an_entry(page.rows, done)
       match row {
         :heading(group) => {
           open.push(group)
@@ -36,7 +107,7 @@ pub fn totals(pages: [Page]) -> List<Total> {
           _ = open.pop()
         }
         :grand_total(figures) =>
-          found.push(Total { groups: [], first_page: 1, last_page: number, figures })
+          found.push(Total { groups: [], first_page: 1, last_page: pages.size, figures })
         :sale(_) | :gap => {}
       }
     }
