@@ -1,7 +1,8 @@
 # salesreport
 
 Prints a month's sales as a paged plain-text report, grouped by region, branch and product, with
-nested subtotals, repeated headings and carried-forward lines.
+nested subtotals, repeated headings and carried-forward lines. It can print a summary with page
+numbers in its place, or an excerpt for one region or branch.
 
 It replaces the printer in the older Python module, [legacy/sales_report.py](legacy/sales_report.py).
 On every run it calls that module, in a sandbox, to compare its pages with the old printer's and to
@@ -87,7 +88,7 @@ Each option may be given once, and neither with `--summary`. Write a name that b
 ### Exit codes
 | Exit code | Meaning |
 |-|-|
-| 0 | The report was checked, and it or what was asked for in its place was printed |
+| 0 | The report was checked, and it or its summary or excerpt was printed |
 | 1 | The sales are invalid or differ from an expected figure, or none matches an excerpt |
 | 2 | An option is wrong, or the input can't be read |
 | 3 | The output is incomplete |
@@ -121,7 +122,22 @@ a page's header, its rules, the name in a subtotal's label, the words Region, Br
 the order of a product's sales, blank lines, or that a page is filled before it breaks. Those are
 left to the comparison below. [src/reading.stet](src/reading.stet) defines what the rows mean.
 
-**Checked on every run,** with a proof that no report is printed without these checks:
+**Proved,** of any excerpt or summary that's printed:
+- An excerpt has each sale with the very names that were asked for, as often as it was read, and no
+  other. It shows the pages of those sales' report, so the rules above hold of it too. The expected
+  figures and the warnings are those of the whole file, as they are for a summary.
+- A summary has each of the report's totals, apart from the products', once and in order, with the
+  same quantity and amount. A group's first page is the first with its heading, and its last page has
+  its subtotal. The grand total's are all of the report's pages.
+- In a summary, each region's and branch's total is below its region's heading on the same page. A
+  branch's name is in full, beside its figures or on the line above.
+- No page of a summary is longer than the page length, and each has a total just above its footer.
+  Each brings forward what the one before carried forward, which is the sum of the branches so far.
+- Every page's title begins `SALES EXCERPT FOR` or `SALES SUMMARY FOR`. That the extractor refuses
+  those titles is only tested.
+
+**Checked on every run,** with a proof that no report is printed without these checks, and no
+excerpt or summary unless the report behind it has passed them:
 - If its figures fit, the report is the old printer's, byte for byte.
 - If they don't, it has as many lines, and each of the old headings is unchanged and on the same
   line. Any other line differs only in spacing, unless the old one is a rule or has asterisks.
@@ -132,7 +148,10 @@ left to the comparison below. [src/reading.stet](src/reading.stet) defines what 
 - That a widened report's rules, spacing and starred lines differ by no more than the added width
   and the restored figures. [test/widened.py](test/widened.py) compares it with what the old printer
   gives when its columns are as wide.
-- Reading the expected figures from the command line.
+- Reading the expected figures and the names from the command line, and which options go together.
+- A summary's widths, blank lines and the name in a region's total, and which lines each of its pages
+  holds. [test/summary.py](test/summary.py) compares these with a plain model.
+- That an excerpt's text differs from its report's only in the titles and the last line.
 - Which names are compared, which of them look alike, and the warnings' wording, order and line
   numbers. [test/alike.py](test/alike.py) compares these with a plain model.
 - That valid sales always pass the checks, and never cause a panic. The proofs would still hold if

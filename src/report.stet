@@ -55,7 +55,7 @@ spec fn is_sale_or_total(line: [u8]) -> Bool {
 }
 
 // Whether a page's last line and the next one's fifth differ only in their first word.
-spec fn carries_to(lines: [[u8]], next: [[u8]]) -> Bool {
+pub spec fn carries_to(lines: [[u8]], next: [[u8]]) -> Bool {
   foot = lines.last() else return false
   foot.starts_with("Carried forward")
     and next.size > 4

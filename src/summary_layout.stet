@@ -1,18 +1,78 @@
 // Turns a summary's pages into text, in the report's frame. Widths count code points.
 import time
 import ./contents { Total }
-import ./layout { Kind, amount_text, form_feed, gutter, quantity_text }
+import ./layout { Kind, amount_text, form_feed, gutter, printed_pages, quantity_text }
 import ./outline { Figures }
 import ./sales { is_one_line, name_is_one_line }
-import ./summary_paging { Page, Row, branch_indent, fits_label, label_width }
+import ./summary_paging { Page, Row, branch_indent, fits_label, is_long, label_width }
 
 // The widths of the three columns after the label.
 pub data Columns { pages: Int, figures: layout.Columns }
 
 const usual_columns = Columns { pages: 11, figures: layout.usual_columns }
 
+spec fn written_pages(total: Total) -> [u8] {
+  (first, last) = (signed_decimal(total.first_page), signed_decimal(total.last_page))
+  if total.first_page == total.last_page { first } else { first + "-" + last }
+}
+
+// The three columns after a label.
+pub spec fn cells(pages: [u8], figures: Figures, columns: Columns) -> [u8] {
+  "  " + pages.pad_start(columns.pages, ' ') + layout.cells(figures, columns.figures)
+}
+
+// How a total's line begins. A branch's name is there in full, unless it has a line of its own.
+spec fn label_start(total: Total) -> [u8] {
+  if total.groups.size == 0 { return "GRAND TOTAL" }
+  if total.groups.size == 1 { return "Total for " }
+  branch = total.groups[1].name
+  if is_long(branch) { repeated_byte(' ', 32) } else { ("  " + branch.bytes).pad_end(32, ' ') }
+}
+
+pub spec fn shows_row(line: [u8], row: Row, columns: Columns) -> Bool {
+  match row {
+    :heading(region) => line == "Region: " + region.bytes
+    :repeated_heading(region) => line == "Region (continued): " + region.bytes
+    :long_name(branch) => line == "  " + branch.bytes
+    :total(total) => line.starts_with(label_start(total))
+      and line.ends_with(cells(written_pages(total), total.figures, columns))
+    :gap => line.is_empty()
+  }
+}
+
+pub spec fn forward_line(label: [u8], figures: Figures, columns: Columns) -> [u8] {
+  label + repeated_byte(' ', 17) + cells("", figures, columns)
+}
+
+// Whether the lines are a header of four, any brought-forward line, the rows and a footer of two.
+pub spec fn shows_page(
+  lines: [[u8]],
+  page: Page,
+  is_first: Bool,
+  is_last: Bool,
+  columns: Columns,
+) -> Bool {
+  top = 4 + Int(not is_first)
+  lines.size == top + page.rows.size + 2
+    and layout.is_title(lines[0], :summary)
+    and (is_first or lines[4] == forward_line("Brought forward", page.brought_forward, columns))
+    and (every at, row in page.rows { shows_row(lines[top + at], row, columns) })
+    and if is_last {
+      lines[lines.size - 1] == "END OF SUMMARY"
+    } else {
+      lines[lines.size - 1] == forward_line("Carried forward", page.carried_forward, columns)
+    }
+}
+
+// Whether the text, split at its form feeds and line feeds, is these pages and nothing more.
+pub spec fn shows_pages(text: [u8], pages: [Page], columns: Columns) -> Bool {
+  printed_pages(text).size == pages.size and every at, page in pages {
+    shows_page(printed_pages(text)[at], page, at == 0, at + 1 == pages.size, columns)
+  }
+}
+
 fn pages_text(total: Total) -> Text {
-  claim is_one_line(result)
+  claim result == written_pages(total) and is_one_line(result)
 
   if total.first_page == total.last_page { return "{total.first_page}" }
   "{total.first_page}-{total.last_page}"
@@ -39,6 +99,14 @@ fn Columns.page_width(self) -> Int {
 }
 
 fn Columns.line(self, label: Str, pages: Str, quantity: Str, amount: Str) -> Text {
+  claim result
+    == label.bytes.pad_end(32, ' ')
+      + "  "
+      + pages.bytes.pad_start(@pages, ' ')
+      + "  "
+      + quantity.bytes.pad_start(@figures.quantity, ' ')
+      + "  "
+      + amount.bytes.pad_start(@figures.amount, ' ')
   claim if is_one_line(label)
       and is_one_line(pages)
       and is_one_line(quantity)
@@ -55,12 +123,14 @@ fn Columns.line(self, label: Str, pages: Str, quantity: Str, amount: Str) -> Tex
 }
 
 fn Columns.figures_line(self, label: Str, pages: Str, figures: Figures) -> Text {
+  claim result == label.bytes.pad_end(32, ' ') + cells(pages, figures, self)
   claim if is_one_line(label) and is_one_line(pages) { is_one_line(result) }
 
   @line(label, pages, quantity_text(figures), amount_text(figures))
 }
 
 fn total_label(total: Total) -> Text {
+  claim result.bytes.pad_end(32, ' ').starts_with(label_start(total))
   claim is_one_line(result)
 
   region = total.region() else return "GRAND TOTAL"
@@ -75,6 +145,7 @@ fn total_label(total: Total) -> Text {
 }
 
 fn Columns.row_line(self, row: Row) -> Text {
+  claim shows_row(result, row, self)
   claim is_one_line(result)
 
   if row is :heading(name) | :repeated_heading(name) | :long_name(name) {
@@ -97,6 +168,7 @@ fn Columns.page_lines(
   number: Int,
   is_last: Bool,
 ) -> List<Text> {
+  claim shows_page(result, page, number == 1, is_last, self)
   claim every line in result { is_one_line(line) }
 
   rule = "-".repeat(@page_width())
@@ -125,8 +197,26 @@ fn Columns.page_lines(
 }
 
 pub fn render(month: time.YearMonth, pages: [Page], columns: Columns) -> Text {
+  require pages.size > 0
+
+  claim shows_pages(result, pages, columns)
+
   var text = ""
   for at, page in pages {
+    invariant if at == 0 {
+      text.is_empty()
+    } else {
+      printed_pages(text).size == at and every done in 0..at {
+        shows_page(
+          printed_pages(text)[done],
+          pages[done],
+          done == 0,
+          done + 1 == pages.size,
+          columns,
+        )
+      }
+    }
+
     lines = columns.page_lines(month, page, at + 1, is_last: at + 1 == pages.size)
     if at > 0 { text.add(form_feed) }
     text.add(layout.page_text(lines))
