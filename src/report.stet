@@ -156,6 +156,8 @@ pub fn Report.as_excerpt(self) -> Text {
   }
 
   text = layout.render(:excerpt, @month, @pages, @columns)
+
+  // The reasons are the same as for the report, since a title changes no other line.
   proof text_keeps_the_rules(printed_pages(text), :excerpt, @pages, @columns, @page_length)
   text
 }

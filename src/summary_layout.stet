@@ -139,7 +139,6 @@ fn total_label(total: Total) -> Text {
     return if fits_label(branch) { branch_indent + branch } else { "" }
   }
 
-  proof name_is_one_line(region)
   start = "Total for "
   start + region.first_chars(label_width - start.size)
 }

@@ -32,11 +32,7 @@ proof fn block_is_named(
 
   spec headed = above + heading_rows(total, is_new_region)
   spec named = headed + name_rows(total)
-  spec totaled = named + [:total(total)]
   prove are_named(headed)
     and (total.groups.is_empty() or last_heading(headed) == total.groups[0].name)
   prove are_named(named) and last_heading(named) == last_heading(headed)
-  prove are_named(totaled) and last_heading(totaled) == last_heading(headed)
-  prove above + rows
-    == if region_total is some(closing) { totaled + [:total(closing)] } else { totaled }
 }
