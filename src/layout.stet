@@ -26,6 +26,14 @@ pub spec fn is_title(line: [u8], kind: Kind) -> Bool {
   }
 }
 
+spec fn is_last_line(line: [u8], kind: Kind) -> Bool {
+  match kind {
+    :report => line == "END OF REPORT"
+    :excerpt => line == "END OF EXCERPT"
+    :summary => line == "END OF SUMMARY"
+  }
+}
+
 pub fn Kind.title_line(self, month: time.YearMonth, page_number: Int, page_width: Int) -> Text {
   claim is_title(result, self) and is_one_line(result)
 
@@ -33,7 +41,11 @@ pub fn Kind.title_line(self, month: time.YearMonth, page_number: Int, page_width
   title + "Page {page_number}".pad_start(page_width - title.size)
 }
 
-pub fn Kind.last_line(self) -> Text { "END OF {@word}" }
+pub fn Kind.last_line(self) -> Text {
+  claim is_last_line(result, self) and is_one_line(result)
+
+  "END OF {@word}"
+}
 
 // The widths of the two columns of figures.
 pub data Columns { quantity: Int, amount: Int }
@@ -265,7 +277,7 @@ pub spec fn shows_page(
     and (is_first or lines[4] == forward_line("Brought forward", page.brought_forward, columns))
     and (every at, row in page.rows { shows_row(lines[top + at], row, columns) })
     and if is_last {
-      lines[lines.size - 1] == "END OF " + kind.word
+      is_last_line(lines[lines.size - 1], kind)
     } else {
       lines[lines.size - 1] == forward_line("Carried forward", page.carried_forward, columns)
     }
