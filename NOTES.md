@@ -1,7 +1,10 @@
 # Notes
 
 ## Open questions
-None.
+- Should a branch's excerpt lose the page that its region's total starts? The ticket "End an excerpt
+  at its own total" only drops a page that the grand total had to itself, and keeps every other line.
+  But that would leave `Region (continued)` alone at the foot of this page, against rule 1. So for now
+  this page goes too, and the page before it ends `END OF EXCERPT`. No sale is ever on it.
 
 ## Rules that must always hold
 1. A heading is never stranded at the foot of a page.
@@ -22,6 +25,8 @@ None.
 13. The extractor never accepts an excerpt or a summary as the month's report.
 14. Rules 1, 2 and 6 hold of excerpts and summaries too. A summary carries forward the sum of the
     branches printed so far.
+15. An excerpt's last total is that of the region or branch that was asked for, and is the figure that
+    the month's report shows for it.
 
 ## Other rules
 - Groups are ordered by code point, so "Z" comes before "a", and "north" isn't "North". A product's
@@ -64,6 +69,9 @@ None.
 - A total's label in a summary is cut at 32 characters. Headings and branches are never cut. A branch
   whose name is over 30 characters has it on a line of its own, above its pages and figures.
 - Page numbers, and the counts in `summary pages:` and `excerpt:`, have no commas.
+- An excerpt has no grand total, and a branch's has no total for its region, even if it's the only
+  branch. Down to its own total, it has the lines, page breaks and widths of the report behind it.
+  Later pages are left out, but standard error still counts them.
 - The name after `--region` or `--branch` isn't trimmed. One that no sale could have, such as an
   empty one, gives "no sales" and isn't a wrong option.
 - "No sales" is followed by a line for each look-alike of the region that was asked for, even if
