@@ -2,7 +2,8 @@
 part proofs/paging
 
 import ./outline {
-  Block, Figures, Group, Row, entries_in, has_figures, is_chained, left_open, max_block_lines,
+  Block, Figures, Group, Level, Row, entries_in, has_figures, is_chained, left_open,
+  max_block_lines,
 }
 import ./reading { Entry, entries, open_below }
 
@@ -136,4 +137,17 @@ pub fn paginate(blocks: [Block], page_length: PageLength) -> List<Page> {
 
   pages.push(page)
   pages
+}
+
+// Returns the pages down to their last subtotal of this level. No row moves to another page.
+pub fn up_to_total(pages: [Page], level: Level) -> List<Page> {
+  for at, page in reverse pages {
+    total_at = page.rows.find_last_where(row => row is :subtotal(group, _) and group.level == level)
+      else continue
+    var kept = copy pages[..at + 1]
+    kept[at].rows.truncate(total_at + 1)
+    return kept
+  }
+
+  panic("pages with a sale have a subtotal of each level")
 }

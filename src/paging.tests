@@ -22,8 +22,12 @@ fn letter(row: Row) -> Text {
   }
 }
 
+fn letters(pages: [Page]) -> Text {
+  pages.map(page => page.rows.map(row => letter(row)).join("")).join(" | ")
+}
+
 fn sketch(page_length: PageLength, rows: Str = two_branches) -> Text {
-  pages_of(page_length, rows).map(page => page.rows.map(row => letter(row)).join("")).join(" | ")
+  letters(pages_of(page_length, rows))
 }
 
 test "a product's subtotal takes its last sale to the next page" {
@@ -48,4 +52,21 @@ test "the figures of the sales so far are carried forward" {
   pages = pages_of(17)
   expect pages[0].carried_forward == Figures { quantity: 1199, cents: 123_445 }
   expect pages[1].carried_forward == Figures { quantity: 1202, cents: 124_145 }
+}
+
+test "pages that are cut at a total lose what's below it, and keep their breaks" {
+  (page_length, to_region, to_branch) = each(
+    (22, "HHHsstt_HHsttt", "HHHsstt_HHstt"),
+    (21, "HHHsstt_HHsttt", "HHHsstt_HHstt"),
+    (18, "HHHsstt_HHst | RRtt", "HHHsstt_HHst | RRt"),
+    (12, "HHHsst | RRt | RHHst | RRtt", "HHHsst | RRt | RHHst | RRt"),
+  )
+  expect letters(up_to_total(pages_of(page_length), :region)) == to_region
+  expect letters(up_to_total(pages_of(page_length), :branch)) == to_branch
+}
+
+test "a repeated heading goes with the total that it was repeated for" {
+  expect sketch(19) == "HHHsstt_HHstt | Rt_T"
+  expect letters(up_to_total(pages_of(19), :region)) == "HHHsstt_HHstt | Rt"
+  expect letters(up_to_total(pages_of(19), :branch)) == "HHHsstt_HHstt"
 }
