@@ -1,9 +1,14 @@
 // Chooses the sales of one region, or of one branch in it.
 import ./alike { quoted }
+import ./outline { Level }
 import ./sales { Sale }
 
 // The names as they were asked for, which needn't be ones that a sale could have.
 pub data Selection { region: Text, branch: Text? = none }
+
+pub fn Selection.level(self) -> Level {
+  if @branch is none { :region } else { :branch }
+}
 
 pub data NoSales { messages: List<Text> }
 

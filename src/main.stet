@@ -144,7 +144,9 @@ fn run(options: Options) {
         and page_length == options.page_length
         and (any read_sales(_) returned all_read { listed == asked_for(all_read.sales, options) })
         and if options.region is not none {
-          any Report.as_excerpt(source) returned text { source == checked and bytes == text.bytes }
+          any Report.as_excerpt(source, _) returned text {
+            source == checked and bytes == text.bytes
+          }
         } else if options.summary {
           any summary.write(source) returned summarized {
             source == checked and bytes == summarized.text.bytes
@@ -186,9 +188,10 @@ fn run(options: Options) {
   }
 
   if options.region is some(region) {
-    chosen = choose_sales(export.sales, Selection { region, branch: options.branch })
+    selection = Selection { region, branch: options.branch }
+    chosen = choose_sales(export.sales, selection)
     written = checked_report(options, chosen)
-    print(written.as_excerpt())
+    print(written.as_excerpt(selection.level()))
     Log.line("excerpt: {chosen.size} of {export.sales.size} sales")
     log_checks(written, chosen.size)
   } else {

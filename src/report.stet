@@ -5,7 +5,7 @@ import time
 import ./compare
 import ./layout { Columns, printed_pages }
 import ./legacy { Legacy }
-import ./outline
+import ./outline { Level }
 import ./paging { Page, PageLength, entries_on }
 import ./reading { all_right, sales_in, totals_each_once }
 import ./sales { Sale, in_report_order }
@@ -137,12 +137,15 @@ pub fn write(month: time.YearMonth, sales: [Sale], page_length: PageLength) -> R
   Report { month, page_length, pages, columns, text, restored_figures }
 }
 
-// Returns the same pages, under a title that says that they aren't the whole month.
-pub fn Report.as_excerpt(self) -> Text {
-  // The text shows just the report's pages, and each is titled as an excerpt.
-  claim printed_pages(result).size == @pages.size and every at, page in @pages {
+// Returns the report of one region's or branch's sales, under a title that says that they aren't
+// the whole month. It ends at that group's total, since those below would claim more than they
+// cover.
+pub fn Report.as_excerpt(self, level: Level) -> Text {
+  // The text shows just the report's pages down to that total, and each is titled as an excerpt.
+  spec shown = paging.up_to_total(@pages, level)
+  claim printed_pages(result).size == shown.size and every at, page in shown {
     lines = printed_pages(result)[at]
-    layout.shows_page(lines, :excerpt, page, at == 0, at + 1 == @pages.size, @columns)
+    layout.shows_page(lines, :excerpt, page, at == 0, at + 1 == shown.size, @columns)
   }
 
   // No page is longer than the paper, and none strands a heading.
@@ -155,9 +158,10 @@ pub fn Report.as_excerpt(self) -> Text {
     carries_to(printed_pages(result)[at - 1], printed_pages(result)[at])
   }
 
-  text = layout.render(:excerpt, @month, @pages, @columns)
+  kept = paging.up_to_total(@pages, level)
+  text = layout.render(:excerpt, @month, kept, @columns)
 
   // The reasons are the same as for the report, since a title changes no other line.
-  proof text_keeps_the_rules(printed_pages(text), :excerpt, @pages, @columns, @page_length)
+  proof text_keeps_the_rules(printed_pages(text), :excerpt, kept, @columns, @page_length)
   text
 }

@@ -63,23 +63,27 @@ test "asterisks don't excuse a figure that would have fit" {
   expect write(december, sales, 60) fails compare.Mismatch { line: 8, .. }
 }
 
-test "an excerpt differs from its report only in its titles and its last line" (
-  drawn: List<Sample>,
+// An excerpt is never made without a sale.
+type SomeSamples = List<Sample> where it.size > 0
+
+test "an excerpt differs from its report only in its titles and below its own total" (
+  drawn: SomeSamples,
   page_length: ShortPage,
 ) {
   written = write(december, samples.of_any_size(drawn), page_length)
-  expect written.as_excerpt() == samples.retitled(written.text)
+  expect written.as_excerpt(:region) == samples.as_excerpt(written.text, is_of_branch: false)
+  expect written.as_excerpt(:branch) == samples.as_excerpt(written.text, is_of_branch: true)
 }
 
 test "a name that reads like a title is left alone in an excerpt" {
   sales = from_csv("SALES REPORT FOR 2026-12,END OF REPORT,P,2026-12-01,A,1,1")
   expect write(december, sales, 60)
-    .as_excerpt()
+    .as_excerpt(each(Level.region, Level.branch))
     .contains("\nRegion: SALES REPORT FOR 2026-12\n  Branch: END OF REPORT\n")
 }
 
-test "the extractor refuses an excerpt" (drawn: List<Sample>, page_length: ShortPage) {
+test "the extractor refuses an excerpt" (drawn: SomeSamples, page_length: ShortPage) {
   expect Legacy.extract(
-    write(december, samples.small(drawn), page_length).as_excerpt()
+    write(december, samples.small(drawn), page_length).as_excerpt(each(Level.region, Level.branch))
   ) fails legacy.Unreadable { reason: "page 1: the page's title or number is wrong" }
 }

@@ -51,8 +51,31 @@ pub fn small(samples: [Sample]) -> List<Sale> {
   }))
 }
 
-// What a December report of these sales would be as an excerpt. That title is a letter longer.
-pub fn retitled(report: Str) -> Text {
+// What a December report would be as an excerpt, worked out from its text alone.
+pub fn as_excerpt(report: Str, is_of_branch: Bool) -> Text {
+  // An excerpt's title is a letter longer.
   titled = report.replace("SALES REPORT FOR 2026-12 ", "SALES EXCERPT FOR 2026-12")
-  "{titled.trim_suffix("END OF REPORT\n")}END OF EXCERPT\n"
+  var pages: List<List<Str>> = titled.split('\u{c}').map(page => page.lines())
+  remove_last(edit pages, "GRAND TOTAL")
+  if is_of_branch { remove_last(edit pages, "Total for ") }
+
+  last = pages[pages.size - 1]
+  is_bare = last[4..last.size - 2].all(line => {
+    line.starts_with("Brought forward") or line.starts_with("Region (continued): ")
+  })
+
+  if is_bare { _ = pages.pop() }
+
+  edit lines = pages[pages.size - 1]
+  lines[lines.size - 1] = "END OF EXCERPT"
+  pages.map(page => page.join("\n") + "\n").join("\u{c}")
+}
+
+// Removes the last line that starts this way, and any blank line above it.
+fn remove_last(edit pages: List<List<Str>>, start: Str) {
+  for page in reverse 0..pages.size {
+    at = pages[page].find_last_where(line => line.starts_with(start)) else continue
+    pages[page].remove_range(if pages[page][at - 1] == "" { at - 1 } else { at }, at + 1)
+    return
+  }
 }

@@ -8,8 +8,8 @@ import sys
 COUNT = int(sys.argv[1]) if len(sys.argv) > 1 else 100_000
 
 
-def check_excerpt(command, rows, prefix):
-    """An excerpt is the report of a file that has only its own rows, under another title."""
+def check_excerpt(command, rows, prefix, label):
+    """An excerpt is the report of a file that has only its own rows, down to its own total."""
     chosen = [row for row in rows if row.startswith(prefix)]
     text = "\n".join(rows[:1] + chosen)
     alone = subprocess.run(command[:3], input=text, capture_output=True, text=True)
@@ -17,7 +17,9 @@ def check_excerpt(command, rows, prefix):
     assert (alone.returncode, ran.returncode) == (0, 0), ran.stderr
     assert ran.stderr == f"excerpt: {len(chosen)} of {COUNT} sales\n{alone.stderr}"
     retitled = alone.stdout.replace("REPORT FOR 2026-12 ", "EXCERPT FOR 2026-12")
-    assert ran.stdout == retitled.replace("END OF REPORT", "END OF EXCERPT")
+    end = retitled.index("\n", retitled.index(f"\n{label} ") + 1)
+    rule = retitled.split("\n")[3]
+    assert ran.stdout == f"{retitled[:end]}\n{rule}\nEND OF EXCERPT\n"
 
 
 def check(max_amount, expected_notice):
@@ -37,8 +39,8 @@ def check(max_amount, expected_notice):
     assert max(page.count("\n") for page in ran.stdout.split("\f")) == 60
     assert ran.stdout.split("\n")[-4].split() == ["GRAND", "TOTAL", f"{COUNT:,}", f"{total:,}.00"]
 
-    for options, prefix in [(["--region=R1"], "R1,"), (["--region=R1", "--branch=B1"], "R1,B1,")]:
-        check_excerpt(command + options, rows, prefix)
+    check_excerpt(command + ["--region=R1"], rows, "R1,", "Total for R1")
+    check_excerpt(command + ["--region=R1", "--branch=B1"], rows, "R1,B1,", "  Total for B1")
 
     short = subprocess.run(command, input="\n".join(rows[:-1000]), capture_output=True, text=True)
     assert (short.returncode, short.stdout) == (1, "")
