@@ -2,8 +2,8 @@
 part proofs/outline
 
 import ./reading {
-  Entry, all_right, entries, has_sales, is_right, is_total, is_under, open_below, sales_in,
-  total_count, totals_each_once,
+  Entry, all_right, ends_with_totals, entries, is_subtotal, has_sales, is_right, is_total, is_under,
+  open_below, sales_in, total_count, totals_each_once,
 }
 import ./sales { Name, Sale, is_grouped }
 
@@ -124,11 +124,15 @@ pub fn blocks(sales: [Sale]) -> List<Block> {
   claim is_chained(result) and left_open(result).is_empty()
   claim result.size > 0 and result[result.size - 1].rows is [:grand_total(_)]
 
+  // After the last sale come its branch's total, its region's and the grand total.
+  claim if sales.size > 0 { ends_with_totals(entries_in(result)) }
+
   var blocks = List<Block>(), subtotals = [Figures {}; levels], grand_total = Figures {}
   for at, sale in sales {
     invariant outlines(blocks, sales, at, open_before_sale(sales, at))
     invariant is_total(grand_total, [], sales[..at])  // It sums the sales so far.
     invariant at == 0 or are_subtotals(subtotals, 0, sales[at - 1], sales[..at])
+    invariant if 0 < at == sales.size { ends_by_closing(blocks, 0) }
 
     groups = groups_of(sale)
     open_before = if at > 0 { shared_depth(sale, sales[at - 1]) } else { 0 }
@@ -153,6 +157,7 @@ pub fn blocks(sales: [Sale]) -> List<Block> {
 
     for depth in reverse open_after..product_depth {
       invariant outlines(blocks, sales, at + 1, groups[..max(depth, open_after)])
+      invariant ends_by_closing(blocks, depth)
 
       subtotal = Row.subtotal(groups[depth], subtotals[depth])
       total_block = Block { open_groups: groups[..depth + 1], rows: [subtotal] }
@@ -163,6 +168,7 @@ pub fn blocks(sales: [Sale]) -> List<Block> {
 
   last = Block { open_groups: [], has_gap: sales.size > 0, rows: [:grand_total(grand_total)] }
   proof adds_grand_total(blocks, last, sales)
+  proof last_blocks_are_totals(blocks, last)
   blocks.push(last)
   blocks
 }

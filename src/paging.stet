@@ -5,7 +5,7 @@ import ./outline {
   Block, Figures, Group, Level, Row, entries_in, has_figures, is_chained, left_open,
   max_block_lines,
 }
-import ./reading { Entry, entries, open_below }
+import ./reading { Entry, ends_with_totals, entries, is_subtotal, open_below }
 
 pub const header_lines = 4  // The title, a blank line, the columns' names and a rule.
 pub const footer_lines = 2  // A rule, and the carried-forward line or the end of the report.
@@ -139,13 +139,38 @@ pub fn paginate(blocks: [Block], page_length: PageLength) -> List<Page> {
   pages
 }
 
+// Whether these are the first of the pages, unchanged but for rows missing from the foot of the
+// last.
+pub spec fn is_start_of(kept: [Page], pages: [Page]) -> Bool {
+  last = kept.size - 1
+  0 <= last < pages.size
+    and kept[..last] == pages[..last]
+    and kept[last].brought_forward == pages[last].brought_forward
+    and kept[last].rows.is_prefix_of(pages[last].rows)
+}
+
+pub spec fn last_row(pages: [Page]) -> Row? { pages.last()?.rows.last() }
+
 // Returns the pages down to their last subtotal of this level. No row moves to another page.
 pub fn up_to_total(pages: [Page], level: Level) -> List<Page> {
+  claim is_start_of(result, pages)
+  claim last_row(result) is some(row) and is_subtotal(row, level)
+
+  // A report loses just its grand total, and for a branch, its last region's total.
+  spec listed = entries_on(pages)
+  claim if ends_with_totals(listed) and level != :product {
+    entries_on(result) == listed[..listed.size - if level == :region { 1 } else { 2 }]
+  }
+
   for at, page in reverse pages {
+    invariant has_no_subtotal(entries_on(pages[at..]), level)
+
+    proof entries_are_rows([], page.rows, level)
     total_at = page.rows.find_last_where(row => row is :subtotal(group, _) and group.level == level)
       else continue
     var kept = copy pages[..at + 1]
     kept[at].rows.truncate(total_at + 1)
+    proof cut_at_last_total(pages, kept, at, total_at, level)
     return kept
   }
 

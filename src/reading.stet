@@ -1,6 +1,6 @@
 // What rows mean to someone who reads them from the top. Only claims use this, and it shares no
 // code with what it judges.
-import ./outline { Figures, Group, Row }
+import ./outline { Figures, Group, Level, Row }
 import ./sales { Sale }
 
 // A row, and the groups whose headings are above it and whose subtotals aren't, outermost first.
@@ -72,6 +72,18 @@ pub spec fn totals_each_once(listed: [Entry], sales: [Sale]) -> Bool {
   every groups: List<Group> {
     total_count(listed, groups) == Int(groups.is_empty() or has_sales(groups, sales))
   }
+}
+
+pub spec fn is_subtotal(row: Row, level: Level) -> Bool {
+  row is :subtotal(group, _) and group.level == level
+}
+
+// Whether the last three entries are a branch's total, a region's and the grand total.
+pub spec fn ends_with_totals(listed: [Entry]) -> Bool {
+  listed.size >= 3
+    and is_subtotal(listed[listed.size - 3].row, :branch)
+    and is_subtotal(listed[listed.size - 2].row, :region)
+    and listed[listed.size - 1].row is :grand_total(_)
 }
 
 // Totals don't depend on the order of the sales.

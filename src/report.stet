@@ -7,7 +7,7 @@ import ./layout { Columns, printed_pages }
 import ./legacy { Legacy }
 import ./outline { Level }
 import ./paging { Page, PageLength, entries_on }
-import ./reading { all_right, sales_in, totals_each_once }
+import ./reading { all_right, ends_with_totals, sales_in, totals_each_once }
 import ./sales { Sale, in_report_order }
 
 // Only `write` makes one, so it has passed the comparison and the extraction.
@@ -30,6 +30,7 @@ spec fn account_for(pages: [Page], sales: [Sale]) -> Bool {
   is_permutation(sales_in(listed), sales)
     and all_right(listed, sales)
     and totals_each_once(listed, sales)
+    and (sales.is_empty() or ends_with_totals(listed))
 }
 
 // Whether the pages fit the paper, end with figures and bring forward what was carried forward.

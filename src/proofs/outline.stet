@@ -166,3 +166,39 @@ proof fn adds_grand_total(blocks: [Block], block: Block, sales: [Sale]) {
 
   prove listed == entries_in(blocks) + [Entry { under: [], row: block.rows[0] }]
 }
+
+// Whether the last blocks are the totals of a branch and then its region, as far out as this depth.
+spec fn ends_by_closing(blocks: [Block], depth: Int) -> Bool {
+  if depth >= 2 { return true }
+  if depth == 1 {
+    return blocks.size >= 1 and closes(blocks[blocks.size - 1], :branch)
+  }
+
+  blocks.size >= 2
+    and closes(blocks[blocks.size - 2], :branch)
+    and closes(blocks[blocks.size - 1], :region)
+}
+
+spec fn closes(block: Block, level: Level) -> Bool {
+  block.rows.size == 1 and is_subtotal(block.rows[0], level)
+}
+
+proof fn adds_one_row(blocks: [Block], block: Block) {
+  require block.rows.size == 1
+  claim entries_in(blocks + [block])
+    == entries_in(blocks) + [Entry { under: block.open_groups, row: block.rows[0] }]
+}
+
+proof fn last_blocks_are_totals(blocks: [Block], last: Block) {
+  require last.rows is [:grand_total(_)]
+  claim if ends_by_closing(blocks, 0) { ends_with_totals(entries_in(blocks + [last])) }
+
+  if ends_by_closing(blocks, 0) {
+    spec n = blocks.size
+    adds_one_row(blocks[..n - 2], blocks[n - 2])
+    prove blocks[..n - 2] + [blocks[n - 2]] == blocks[..n - 1]
+    adds_one_row(blocks[..n - 1], blocks[n - 1])
+    prove blocks[..n - 1] + [blocks[n - 1]] == blocks
+    adds_one_row(blocks, last)
+  }
+}
