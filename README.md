@@ -73,8 +73,12 @@ and the messages after that are about the report.
 
 ### An excerpt for a region or a branch
 `--region NAME`, with or without `--branch NAME`, prints the report that those sales alone would
-give, from page 1. It's titled `SALES EXCERPT FOR` and ends `END OF EXCERPT`, so the extractor
-refuses it. That report is checked like any other, and standard error begins `excerpt: 3 of 9 sales`.
+give, from page 1 down to the total of the region or branch that was asked for. So it has no grand
+total, and a branch's has no total for its region. A last page that had only those totals is left out.
+It's titled `SALES EXCERPT FOR` and ends `END OF EXCERPT`, so the extractor refuses it.
+
+The report behind it is checked in full, like any other. Standard error begins
+`excerpt: 3 of 9 sales`, and the messages after that, with their count of pages, are about that report.
 
 Names have to match exactly. If no sale does, nothing is printed, and any look-alike is named:
 
@@ -124,8 +128,12 @@ left to the comparison below. [src/reading.stet](src/reading.stet) defines what 
 
 **Proved,** of any excerpt or summary that's printed:
 - An excerpt has each sale with the very names that were asked for, as often as it was read, and no
-  other. It shows the pages of those sales' report, so the rules above hold of it too. The expected
-  figures and the warnings are those of the whole file, as they are for a summary.
+  other. The expected figures and the warnings are those of the whole file, as they are for a summary.
+- An excerpt's last row is the total of the region or branch that was asked for. That and every other
+  total on it is the sum of all of its group's sales in the whole file, as in the month's report.
+- Down to that total, an excerpt has the rows of its own sales' report, on the same pages and in the
+  same columns. So the rules above hold of it too, except that it has no grand total, and a branch's
+  has no total for its region.
 - A summary has each of the report's totals, apart from the products', once and in order, with the
   same quantity and amount. A group's first page is the first with its heading, and its last page has
   its subtotal. The grand total's are all of the report's pages.
@@ -151,7 +159,8 @@ excerpt or summary unless the report behind it has passed them:
 - Reading the expected figures and the names from the command line, and which options go together.
 - A summary's widths, blank lines and the name in a region's total, and which lines each of its pages
   holds. [test/summary.py](test/summary.py) compares these with a plain model.
-- That an excerpt's text differs from its report's only in the titles and the last line.
+- That an excerpt's headers, rules and the names in its totals' labels are its report's, apart from
+  the titles.
 - Which names are compared, which of them look alike, and the warnings' wording, order and line
   numbers. [test/alike.py](test/alike.py) compares these with a plain model.
 - That valid sales always pass the checks, and never cause a panic. The proofs would still hold if

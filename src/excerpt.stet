@@ -1,6 +1,13 @@
 // Chooses the sales of one region, or of one branch in it.
+part proofs/excerpt
+
 import ./alike { quoted }
-import ./outline { Level }
+import ./outline { Group, Level }
+import ./paging { Page, entries_on, last_row }
+import ./reading {
+  Entry, all_right, ends_with_totals, has_sales, is_right, is_subtotal, is_total, is_under,
+  sales_in, total_count, totals_each_once,
+}
 import ./sales { Sale }
 
 // The names as they were asked for, which needn't be ones that a sale could have.
@@ -14,6 +21,29 @@ pub data NoSales { messages: List<Text> }
 
 pub spec fn is_asked_for(sale: Sale, region: Str, branch: Text?) -> Bool {
   sale.region == region and if branch is some(name) { sale.branch == name }
+}
+
+// Whether these are the groups that were asked for, and none within them.
+spec fn are_asked_for(groups: [Group], region: Str, branch: Text?) -> Bool {
+  if branch is some(name) {
+    groups.size == 2 and groups[0].name == region and groups[1].name == name
+  } else {
+    groups.size == 1 and groups[0].name == region
+  }
+}
+
+// Whether the pages are a true excerpt of the whole month's sales.
+pub spec fn is_excerpt(pages: [Page], month: [Sale], region: Str, branch: Text?) -> Bool {
+  listed = entries_on(pages)
+  last = listed.last() else return false
+
+  // It has each of its own sales and no other, and its last row is the total that was asked for.
+  is_permutation(sales_in(listed), month.filter(sale => is_asked_for(sale, region, branch)))
+    and last_row(pages) == last.row
+    and last.row is :subtotal(_, _)
+    and are_asked_for(last.under, region, branch)
+    // No total on it misleads. Each sums all of its group's sales in the month, as the report's do.
+    and all_right(listed, month)
 }
 
 pub fn choose(sales: [Sale], selection: Selection) -> List<Sale> {

@@ -1,4 +1,5 @@
-import ./samples { from_csv }
+import ./report
+import ./samples { Sample, ShortPage, december, from_csv }
 
 // Each invoice is the row's position.
 fn month() -> List<Sale> {
@@ -61,4 +62,35 @@ test "a name that no sale could have matches nothing" {
   expect refusal("North", "") == [`no sales for branch ""`]
   expect refusal("North\n")
     == [`no sales for region "North\u{a}"`, `region "North" looks like "North\u{a}"`]
+}
+
+// The lines of a text that start this way, with single spaces, since the widths may differ.
+fn lines_starting(text: Str, start: Str) -> List<Text> {
+  text.lines().filter(line => line.starts_with(start)).map(line => line.words().list().join(" "))
+}
+
+test "an excerpt has its own sales, and ends at a total that the month's report shows" (
+  asked: Sample,
+  others: List<Sample>,
+  page_length: ShortPage,
+) {
+  sales = samples.of_any_size([asked] + others)
+  selection = Selection { region: asked.region.text, branch: each(none, asked.branch.text) }
+  chosen = choose(sales, selection)
+  text = report.write(december, chosen, page_length).as_excerpt(selection.level())
+
+  // In the month's report, the total is the first of its level below the group's heading.
+  whole = report.write(december, sales, Int.max_value()).text
+  var below = whole.cut_text("\nRegion: {selection.region}\n").1 else panic("it has the region")
+  var label = "Total for "
+  if selection.branch is some(name) {
+    below = below.cut_text("  Branch: {name}\n").1 else panic("it has the branch")
+    label = "  Total for "
+  }
+
+  lines = text.lines()
+  expect lines_starting(lines[lines.size - 3], label) == lines_starting(below, label)[..1]
+  expect lines_starting(text, "Total for ").size == Int(selection.branch is none)
+  expect lines_starting(text, "GRAND TOTAL").is_empty()
+  expect lines_starting(text, "      2026-12-").size == chosen.size
 }

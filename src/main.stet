@@ -157,6 +157,15 @@ fn run(options: Options) {
     }
   }
 
+  // An excerpt's pages are true of the whole file, and end at the total that was asked for.
+  claim before Report.as_excerpt(source, level) {
+    options.region is some(region) and every read_sales(_) returned all_read {
+      if paging.up_to_total(source.pages, level) returns shown {
+        excerpt.is_excerpt(shown, all_read.sales, region, options.branch)
+      }
+    }
+  }
+
   // The whole file's sales come to every figure that was given for them.
   claim before io.write_stdout(_) {
     every read_sales(_) returned all_read {
@@ -191,6 +200,7 @@ fn run(options: Options) {
     selection = Selection { region, branch: options.branch }
     chosen = choose_sales(export.sales, selection)
     written = checked_report(options, chosen)
+    proof excerpt.cut_is_excerpt(written.pages, export.sales, selection)
     print(written.as_excerpt(selection.level()))
     Log.line("excerpt: {chosen.size} of {export.sales.size} sales")
     log_checks(written, chosen.size)

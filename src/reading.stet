@@ -48,7 +48,9 @@ pub spec fn is_right(entry: Entry, sales: [Sale]) -> Bool {
   match entry.row {
     :heading(group) => Int(group.level) == under.size
     :sale(sale) => under.size == 3 and is_under(sale, under)
-    :subtotal(group, figures) => under.last() == group and is_total(figures, under, sales)
+    :subtotal(group, figures) => Int(group.level) + 1 == under.size
+      and under.last() == group
+      and is_total(figures, under, sales)
     :grand_total(figures) => under.is_empty() and is_total(figures, [], sales)
     :repeated_heading(_) | :gap => false
   }
