@@ -163,6 +163,7 @@ pub fn up_to_total(pages: [Page], level: Level) -> List<Page> {
   }
 
   for at, page in reverse pages {
+    // The pages that have been passed over have no such subtotal.
     invariant has_no_subtotal(entries_on(pages[at..]), level)
 
     proof entries_are_rows([], page.rows, level)

@@ -34,7 +34,6 @@ proof fn kept_is_excerpt(pages: [Page], kept: [Page], month: [Sale], region: Str
   claim is_excerpt(kept, month, region, branch)
 
   last_row_is_last_entry(kept)
-  prove listed == listed[..end] + listed[end..]
   prove sales_in(listed[end..]).is_empty()
   total_is_of_chosen(listed, end - 1, month, region, branch)
   prove every at in 0..end { is_right(listed[at], month) } by {
@@ -45,8 +44,6 @@ proof fn kept_is_excerpt(pages: [Page], kept: [Page], month: [Sale], region: Str
 proof fn last_row_is_last_entry(pages: [Page]) {
   require last_row(pages) is some(row) and row is :subtotal(_, _)
   claim entries_on(pages).last() is some(last) and last_row(pages) == last.row
-
-  prove pages == pages[..pages.size - 1] + [pages[pages.size - 1]]
 }
 
 // A subtotal's groups have a chosen sale, so they begin with the names that were asked for.
@@ -60,9 +57,6 @@ proof fn total_is_of_chosen(listed: [Entry], at: Int, month: [Sale], region: Str
   claim listed[at].row is :subtotal(group, _) and under.size == Int(group.level) + 1
   claim under[0].level == :region and under[0].name == region
   claim if under.size > 1 and branch is some(name) { under[1].name == name }
-
-  prove total_count(listed, under) > 0
-  prove has_sales(under, chosen)
 }
 
 proof fn is_right_for_month(listed: [Entry], at: Int, month: [Sale], region: Str, branch: Text?) {
@@ -73,21 +67,15 @@ proof fn is_right_for_month(listed: [Entry], at: Int, month: [Sale], region: Str
 
   claim is_right(listed[at], month)
 
-  spec under = listed[at].under
-  prove is_right(listed[at], chosen)
-
   // The grand total and the region's are only there once, which is below the cut.
   prove is_right(listed[listed.size - 1], chosen)
   totals_differ(listed, at, listed.size - 1, chosen)
-  if listed[at].row is :subtotal(_, figures) {
+  if listed[at].row is :subtotal(_, _) {
     total_is_of_chosen(listed, at, month, region, branch)
     if branch is not none {
       total_is_of_chosen(listed, listed.size - 2, month, region, branch)
-      totals_differ(listed, at, listed.size - 2, chosen)
-      prove under.size > 1
+      totals_differ(listed, at, listed.size - 2, chosen)  // So this isn't the region's total.
     }
-
-    others_add_nothing(figures, under, month, region, branch)
   }
 }
 
@@ -97,25 +85,4 @@ proof fn totals_differ(listed: [Entry], at: Int, later: Int, sales: [Sale]) {
   claim if listed[at].row is :subtotal(_, _) | :grand_total(_) {
     listed[at].under != listed[later].under
   }
-
-  spec under = listed[later].under
-  prove listed == listed[..later] + listed[later..]
-  prove total_count(listed[later..], under) > 0
-  prove total_count(listed, under) <= 1
-  prove total_count(listed[..later], under) == 0
-}
-
-proof fn others_add_nothing(
-  figures: outline.Figures,
-  groups: [Group],
-  month: [Sale],
-  region: Str,
-  branch: Text?,
-) {
-  require every sale in month {
-    if is_under(sale, groups) { is_asked_for(sale, region, branch) }
-  }
-
-  require is_total(figures, groups, month.filter(sale => is_asked_for(sale, region, branch)))
-  claim is_total(figures, groups, month)
 }

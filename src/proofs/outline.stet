@@ -196,9 +196,6 @@ proof fn last_blocks_are_totals(blocks: [Block], last: Block) {
   if ends_by_closing(blocks, 0) {
     spec n = blocks.size
     adds_one_row(blocks[..n - 2], blocks[n - 2])
-    prove blocks[..n - 2] + [blocks[n - 2]] == blocks[..n - 1]
     adds_one_row(blocks[..n - 1], blocks[n - 1])
-    prove blocks[..n - 1] + [blocks[n - 1]] == blocks
-    adds_one_row(blocks, last)
   }
 }

@@ -39,15 +39,10 @@ proof fn cut_at_last_total(pages: [Page], kept: [Page], at: Int, total_at: Int, 
 
   spec above = rows[..total_at + 1]
   spec below = rows[total_at + 1..]
-  prove rows == above + below
   reading_goes_on(above, below)
   entries_are_rows(open_below([], above), below, level)
   spec left = entries(open_below([], above), below) + entries_on(pages[at + 1..])
   prove kept == pages[..at] + [kept[at]]
-  prove entries_on(kept) == entries_on(pages[..at]) + entries([], above)
   prove pages == pages[..at] + [pages[at]] + pages[at + 1..]
   prove listed == entries_on(kept) + left
-  prove has_no_subtotal(left, level)
-  prove entries_on(kept).size > 0 and is_subtotal(listed[entries_on(kept).size - 1].row, level)
-  prove every i in entries_on(kept).size..listed.size { not is_subtotal(listed[i].row, level) }
 }
