@@ -114,32 +114,33 @@ A million sales take about 25 seconds, and over a gigabyte of memory.
 - No page has more lines than the page length, counting its header and footer.
 - Figures are written in full, to the cent. The columns are widened only if a sale, a total or a
   figure carried forward is outside `-999,999` to `9,999,999`, or `-99,999,999.99` to
-  `999,999,999.99`. Each column is then just wide enough for its own figures.
+  `999,999,999.99`. Each column then grows only as much as its own figures need.
 - Every sale is from the month that was asked for.
 - The number of sales and their total amount equal each `--expect-sales` and `--expect-amount`
-  figure. The text is written from the month, the sales and the page length alone.
-- Names that differ are never one group. Once the report is printed, any two groups that are
-  compared and found to look alike are in a set that gets a warning.
+  figure. Giving those figures doesn't change the report.
+- Names that differ are never merged into one group.
+- Each set of names that's found to look alike gets a warning. Finding them is only tested.
 
-The rules on pages reach the text itself, split at its line feeds and form feeds. They don't cover the wording of
-a page's header, its rules, the name in a subtotal's label, the words Region, Branch and Product,
-the order of a product's sales, blank lines, or that a page is filled before it breaks. Those are
-left to the comparison below. [src/reading.stet](src/reading.stet) defines what the rows mean.
+These proofs are about the printed text, but leave out a page's header and lines of dashes, the name
+after `Total for`, the words Region, Branch and Product, the order of the groups and sales, blank
+lines, and that a page is filled before it breaks. The comparison with the old printer, below, checks
+those. [src/reading.stet](src/reading.stet) defines what the rows mean.
 
 **Proved,** of any excerpt or summary that's printed:
-- An excerpt has each sale with the very names that were asked for, as often as it was read, and no
-  other. The expected figures and the warnings are those of the whole file, as they are for a summary.
+- The expected figures and the warnings apply to the whole file.
+- An excerpt has every sale of the region or branch that was asked for, once, and no other. A sale
+  under another spelling of the name isn't on it.
 - An excerpt's last row is the total of the region or branch that was asked for. That and every other
   total on it is the sum of all of its group's sales in the whole file, as in the month's report.
-- Down to that total, an excerpt has the rows of its own sales' report, on the same pages and in the
-  same columns. So the rules above hold of it too, except that it has no grand total, and a branch's
-  has no total for its region.
+- Down to that total, an excerpt has the rows, page breaks and columns of the report that its sales
+  alone would give. So the rules above on pages and totals hold of it too, except that it has no grand
+  total, and a branch's has no total for its region.
 - A summary has each of the report's totals, apart from the products', once and in order, with the
   same quantity and amount. A group's first page is the first with its heading, and its last page has
   its subtotal. The grand total's are all of the report's pages.
 - In a summary, each region's and branch's total is below its region's heading on the same page. A
   branch's name is in full, beside its figures or on the line above.
-- No page of a summary is longer than the page length, and each has a total just above its footer.
+- No page of a summary is longer than the page length, and none ends with a heading.
   Each brings forward what the one before carried forward, which is the sum of the branches so far.
 - Every page's title begins `SALES EXCERPT FOR` or `SALES SUMMARY FOR`. That the extractor refuses
   those titles is only tested.
@@ -148,21 +149,22 @@ left to the comparison below. [src/reading.stet](src/reading.stet) defines what 
 excerpt or summary unless the report behind it has passed them:
 - If its figures fit, the report is the old printer's, byte for byte.
 - If they don't, it has as many lines, and each of the old headings is unchanged and on the same
-  line. Any other line differs only in spacing, unless the old one is a rule or has asterisks.
+  line. Any other line differs only in spacing, unless the old one is dashes or has asterisks.
 - The extractor accepts the report, and finds each sale that was read, once, and nothing else.
 
 **Only tested:**
-- Reading the CSV. Every proof and check starts from the sales that it gives.
-- That a widened report's rules, spacing and starred lines differ by no more than the added width
+- Reading the CSV. Every proof and check starts from the sales that it gives, so only the expected
+  figures can catch a row that's lost or misread.
+- That a widened report's dashes, spacing and starred lines differ by no more than the added width
   and the restored figures. [test/widened.py](test/widened.py) compares it with what the old printer
   gives when its columns are as wide.
 - Reading the expected figures and the names from the command line, and which options go together.
-- A summary's widths, blank lines and the name in a region's total, and which lines each of its pages
-  holds. [test/summary.py](test/summary.py) compares these with a plain model.
-- That an excerpt's headers, rules and the names in its totals' labels are its report's, apart from
-  the titles.
-- Which names are compared, which of them look alike, and the warnings' wording, order and line
-  numbers. [test/alike.py](test/alike.py) compares these with a plain model.
+- In an excerpt or a summary: the month and the page number in each title, the rest of the header,
+  the lines of dashes, and the name after `Total for`.
+- A summary's widths, blank lines and page breaks. [test/summary.py](test/summary.py) compares these
+  with a plain model.
+- The warnings' order, and what each says, including its names and line numbers.
+  [test/alike.py](test/alike.py) compares the warnings with a plain model.
 - That valid sales always pass the checks, and never cause a panic. The proofs would still hold if
   the command refused them.
 - The exit codes and the messages.
