@@ -55,3 +55,46 @@ Each of these was seen, and breaks no stated rule. All exit with 0 and give no w
 
 NOTES.md's open question still stands. One sale with `--page-length 12 --region N --branch L` shows
 it: the report's second page is left out, though it has more than the grand total.
+
+## 2027-01-06, at 0f9bc99
+A second review, which looked where the first didn't. It found no new bug.
+
+### What was tried
+- 600 random summaries, with names and figures at the edges of their columns. Each matched a new
+  model of its ticket, byte for byte, and the extractor refused each one.
+- Names and invoices that span Unicode, apart from control characters. The report was the old
+  printer's. Only a few private-use characters, near U+10FE80, were refused.
+- 28,702 names that vary in case and in how accents are encoded. The 13,802 warnings had the right
+  sets, order, names and line numbers. Line numbers also held after a byte-order mark, blank lines
+  and cells of several lines.
+- A copy of the project with eight faults put into the older module, such as a wrong cent, a lost
+  form feed and a sale under another branch. Each gave exit code 4 and no output, for a report, a
+  summary and an excerpt, widened or not.
+- Python killed or short of memory, and decoy Python modules in the working folder. Signals while
+  reading, checking and printing. The file replaced or emptied during a run. Closed, slow and
+  nonblocking streams. None gave a wrong or short report with exit code 0.
+- The months 0001-01 and 9999-12, leap days, the largest page length, 100,000 sales on one page, odd
+  file names, regions named like options, and long invoices meant to slow the extractor's patterns.
+
+### Bugs
+None new. The first review's header bug is still there, and has one more case. A file that has only
+the header `region,branch,product,date,invoice,quantity,amount, amount` should be refused for its
+repeated name, but gives an empty report and exits with 0. With a sale below it, it's refused, so the
+wrong amount column is never read.
+
+### For the owner to decide
+1. **Should the command fail if it can't write a warning?** With a sale of 1.00 in `North`, one of
+   2.00 in `north`, and standard error on a full disk, `--region North` prints a total of 1.00 and
+   exits with 0. The warning is lost, though NOTES.md says that look-alikes are always warned of.
+2. **Should punctuation that looks the same count as alike?** This adds to the first review's fourth
+   question, with cases that README.md doesn't name. With 1.00 in the branch `O'Hare` and 2.00 in
+   `O’Hare`, whose apostrophe is curly, the first one's excerpt totals 1.00. There's no warning, and
+   both of the ledger's figures agree. The same goes for `Stoke-on-Trent` with no-break hyphens, and
+   for `İzmir` beside `İZMİR`.
+3. **Should a direction mark in a name stop the whole month?** A region that ends in the invisible
+   U+200E, as pasted text may, gives `region: can't be blank or hold control characters, on line 3`
+   and exit code 1. The cell looks fine, and the message doesn't show the character. Other invisible
+   characters, such as a soft hyphen, are accepted.
+4. **Should an amount be allowed three decimal places?** `12.000` is read as 12.00, with no warning.
+   That's wrong if the export meant twelve thousand. `--expect-amount 1.000` is read in the same way,
+   though that option's own error message says "at most 2 decimal places".
