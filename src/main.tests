@@ -851,3 +851,22 @@ test "a lost summary or excerpt is a failure" with scenarios {
     expect process.wait_for_exit(1m) == 3
   })
 }
+
+// A faulty file is refused in the same way whatever was asked for, and before any figure differs.
+fn expect_refused(input: Str, message: Str) {
+  options = each("", "--summary", "--region N", "--expect-sales 9 --expect-amount 9")
+  with_tool(() => {
+    expect run_command("--month 2026-12 {options}", input: input) == refusal(1, message)
+  })
+}
+
+test "two stray quotes don't lose the sale between them" with scenarios {
+  input = """
+    region,branch,product,date,invoice,quantity,amount,note
+    N,L,B,2026-12-01,I1,1,1.00,"
+    N,L,B,2026-12-01,I2,1,2.00,"
+    N,L,B,2026-12-01,I3,1,4.00,x
+
+    """
+  expect_refused(input, "a cell holds a line break, on line 2")
+}
