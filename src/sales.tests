@@ -32,6 +32,47 @@ test "each row is read as one sale, even if it repeats" (drawn: List<Sample>, od
   expect from_csv(written.map(sale => csv_row(sale)).join("")) == written
 }
 
+// What may be typed in a column that's ignored, and whether it's a whole cell with no line break.
+table Note        | text: Str          | is_whole: Bool {
+  empty           | ""                 | true
+  quoted          | `"6"" wide, rush"` | true
+  ditto           | `"`                | false
+  opened          | `"a`               | false
+  closed          | `a"`               | false
+  carriage_return | "\"a\rb\""         | false
+}
+
+// The header is line 1, and each sale's invoice is the number of its line.
+test "each line after the header is blank or one sale, or else the file is refused" (
+  first: Note,
+  drawn: List<Note?>,
+) {
+  (column, ending, later) = (each(0, 4, 7), each("\n", "\r\n"), drawn.first_items(4))
+  var text = with_cell(samples.header.trim(), column, first.text) + ending, filled = List<Int>()
+  for at, note in later {
+    if note is some(typed) {
+      text.add(with_cell("N,B,P,2026-12-01,{at + 2},1,1", column, typed.text))
+      filled.push(at + 2)
+    }
+
+    text.add(ending)
+  }
+
+  export = parse(text, december) catch _ {
+    expect not first.is_whole or later.any(note => note?.is_whole == false)
+    return
+  }
+
+  expect export.sales.map(sale => sale.invoice.to_int() else 0) == filled and export.lines == filled
+  expect first.is_whole and later.all(note => note?.is_whole != false)
+}
+
+fn with_cell(line: Str, column: Int, cell: Str) -> Text {
+  var cells = line.split(',').list()
+  cells.insert(column, cell)
+  cells.join(",")
+}
+
 test "a sale's line counts the header, blank lines and line breaks inside a cell" {
   row = "N,B,P,2026-12-01,A,1,1,"
   text = "{samples.header.trim()},note\n{row}\n\n{row}\"two\nlines\"\n{row}"
