@@ -27,6 +27,8 @@
     branches printed so far.
 15. An excerpt's last total is that of the region or branch that was asked for, and is the figure that
     the month's report shows for it.
+16. When anything is printed, every line of the file after the header is blank or was read as exactly
+    one sale.
 
 ## Other rules
 - Groups are ordered by code point, so "Z" comes before "a", and "north" isn't "North". A product's
@@ -38,6 +40,8 @@
   and no control characters. An amount with a fraction of a cent is refused, and never rounded.
 - A header that repeats a name is refused, even an unknown one. Several columns may have no name.
 - A row with more or fewer cells than the header is refused, as when `1,234.50` isn't in quotes.
+- A line break in one of a sale's own cells gets that column's message, as any invalid value does. A
+  carriage return outside quotes, with no line feed after it, is refused as a wrong line ending.
 - A sale's quantity and its cents must each fit in a signed 64-bit integer. Totals may be larger.
 - A file with only a header gives one page with a grand total of zero. An empty file is refused.
 - A product's subtotal stays on the page of its last sale. Other totals may start a page, below the
@@ -54,7 +58,7 @@
 - Branches are only compared if their region is spelled exactly the same, and so for products.
 - In the warnings, sets of regions come first, then branches, then products. Within a level and
   within a set they're in the report's order, and a set goes by its first name.
-- A warning's line number is where the group's earliest row in the file starts, whatever its date.
+- A warning's line number is that of the group's earliest row in the file, whatever its date.
   The header and blank lines count as lines.
 - A warning is never cut short. It writes an invisible character or an unusual space as `\u{a0}`,
   and so too all but the ASCII of a name that isn't in composed form (NFC). A quote or a backslash

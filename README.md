@@ -25,6 +25,10 @@ is CSV in UTF-8, where a refund has negative figures:
     region,branch,product,date,invoice,quantity,amount
     North,Leeds,Bolts,2026-12-01,INV-1001,1200,1234.50
 
+- **No cell may hold a line break,** whether a line feed or a carriage return, even in quotes, in an
+  ignored column or in the header. A note of two lines can't be told from two stray quotes with a
+  sale between them.
+
 The report differs from the old one only if a figure is wider than its column, which holds
 `9,999,999` or `999,999,999.99`. The old printer shows asterisks there, and this one widens the
 column. The comparison then allows just the added width, and a figure in place of a column of

@@ -110,7 +110,18 @@ pub WrongMonth is Shown {
   fn text(self) -> LogLine { "line {@line}: {@date} isn't in {@month}" }
 }
 
-// The sales in a file, in its order, and the line on which each one's row starts.
+pub data LineBreakInCell { line: Int }
+
+pub LineBreakInCell is Shown {
+  fn text(self) -> LogLine { "a cell holds a line break, on line {@line}" }
+}
+
+// A cell of several lines can't be told from two stray quotes with sales between them.
+fn refuse_line_breaks(cells: [Text], line: Int) {
+  if cells.any(cell => cell.has('\n') or cell.has('\r')) { fail LineBreakInCell { line } }
+}
+
+// The sales in a file, in its order, and the line that each one is on.
 pub data Export { sales: List<Sale>, lines: List<Int> } where lines.size == sales.size
 
 pub fn parse(text: Str, month: time.YearMonth) -> Export {
@@ -121,6 +132,7 @@ pub fn parse(text: Str, month: time.YearMonth) -> Export {
   }
 
   var reader = csv.named_reader(text, ','), sales = List<Sale>(), lines = List<Int>()
+  refuse_line_breaks(reader.names, reader.line)
 
   // Without this, an empty file would pass for a month with no sales.
   for name in csv.column_names<SaleRow>() {
@@ -129,6 +141,9 @@ pub fn parse(text: Str, month: time.YearMonth) -> Export {
 
   while reader.next() {
     sale = reader.decode<SaleRow>(cell_options).to_sale(reader.line)
+
+    // This comes second, so that a sale's own cell gets the message that names its column.
+    refuse_line_breaks(reader.row, reader.line)
     if sale.date.year != month.year or sale.date.month != month.month {
       fail WrongMonth { line: reader.line, date: sale.date, month }
     }

@@ -73,10 +73,14 @@ fn with_cell(line: Str, column: Int, cell: Str) -> Text {
   cells.join(",")
 }
 
-test "a sale's line counts the header, blank lines and line breaks inside a cell" {
-  row = "N,B,P,2026-12-01,A,1,1,"
-  text = "{samples.header.trim()},note\n{row}\n\n{row}\"two\nlines\"\n{row}"
-  expect parse(text.replace("\n", each("\n", "\r\n")), december).lines == [2, 4, 6]
+test "a line break in the header or an ignored cell is refused, at the line where its row starts" {
+  (header, row) = (samples.header.trim(), "N,B,P,2026-12-01,A,1,1")
+  cell = quoted("two{each("\n", "\r\n", "\r")}lines")
+  expect parse("\n{header},{cell}\n", december) fails LineBreakInCell { line: 2 }
+  expect parse(
+    "{header},{each("note", "")}\n{row},\n\n{row},{cell}\n",
+    december,
+  ) fails LineBreakInCell { line: 4 }
 }
 
 test "a row that could be misread is refused" {
