@@ -870,3 +870,23 @@ test "two stray quotes don't lose the sale between them" with scenarios {
     """
   expect_refused(input, "a cell holds a line break, on line 2")
 }
+
+const cut_short = "the last line has no line break, so the file may be cut short"
+
+test "a file that's cut in its last cell is refused, though both figures agree" with scenarios {
+  input = "region,branch,product,date,invoice,amount,quantity\nN,L,B,2026-12-01,I1,1234.50,12"
+  with_tool(() => {
+    expect run_command("--month 2026-12 --expect-sales 1 --expect-amount 1234.50", input: input)
+      == refusal(1, cut_short)
+  })
+}
+
+test "a cut amount, a cut region and a header with no line break are refused" with scenarios {
+  input = each(
+    header + bolts + refund + padlocks.trim_suffix("4\n"),
+    "branch,product,date,invoice,quantity,amount,region\nL,B,2026-12-01,I1,1,1.00,Nor",
+    header.trim(),
+  )
+
+  expect_refused(input, cut_short)
+}
