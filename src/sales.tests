@@ -83,6 +83,27 @@ test "a line break in the header or an ignored cell is refused, at the line wher
   ) fails LineBreakInCell { line: 4 }
 }
 
+test "a file is refused wherever a line is cut, whichever column is last" (drawn: List<Sample>) {
+  (turn, ending) = (each(0..7), each(csv.LineEnding.all))
+  written = samples.small(drawn).first_items(2).map(sale => csv_row(sale))
+  var file = ""
+  for row in csv.rows(samples.header + written.join(""), ',') {
+    csv.add_exact_row(edit file, row[turn..] + row[..turn], ',', ending)
+  }
+
+  for size in 0..=file.size {
+    kept = file.first_bytes(size)
+    is_read = {
+      _ = parse(kept, december)
+      true
+    } catch _ {
+      false
+    }
+
+    expect is_read == kept.ends_with(ending.text())
+  }
+}
+
 test "a row that could be misread is refused" {
   row = each("N,B,P,2026-12-01,A,1,1,234.50", "N,B,P,2026-12-01,A,1", "N,B,P,2026-12-01,\"A,1,1")
   expect from_csv("{row}\nN,B,P,2026-12-01,B,1,1\n") fails csv.ParseError { line: 2, .. }
