@@ -29,6 +29,7 @@
     the month's report shows for it.
 16. When anything is printed, every line of the file after the header is blank or was read as exactly
     one sale.
+17. A file that's cut in the middle of a line is always refused.
 
 ## Other rules
 - Groups are ordered by code point, so "Z" comes before "a", and "north" isn't "North". A product's

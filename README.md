@@ -28,6 +28,8 @@ is CSV in UTF-8, where a refund has negative figures:
 - **No cell may hold a line break,** whether a line feed or a carriage return, even in quotes, in an
   ignored column or in the header. A note of two lines can't be told from two stray quotes with a
   sale between them.
+- **The last line has to end with a line break,** LF or CRLF, even if it's the header. Otherwise the
+  file may have been cut short.
 
 The report differs from the old one only if a figure is wider than its column, which holds
 `9,999,999` or `999,999,999.99`. The old printer shows asterisks there, and this one widens the
@@ -36,7 +38,7 @@ asterisks if that figure is too wide for it.
 
 ### Catching a short export
 The export has no control total, so give either or both of these from the ledger. **Without them, a
-file that's cut short can't be noticed.** Only the amount catches a cut inside the last sale's amount.
+file that's cut between rows can't be noticed.**
 
 - `--expect-sales N` is the number of sales. Refunds and identical rows each count, and the header
   and blank lines don't.
@@ -120,6 +122,7 @@ A million sales take about 25 seconds, and over a gigabyte of memory.
   figure carried forward is outside `-999,999` to `9,999,999`, or `-99,999,999.99` to
   `999,999,999.99`. Each column then grows only as much as its own figures need.
 - Every sale is from the month that was asked for.
+- The input ends with a line break, so it wasn't cut in the middle of a line.
 - The number of sales and their total amount equal each `--expect-sales` and `--expect-amount`
   figure. Giving those figures doesn't change the report.
 - Names that differ are never merged into one group.

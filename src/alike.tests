@@ -60,6 +60,7 @@ test "a group's line is that of its own first row in the file, whatever the date
       N,Leeds,Z,2026-12-09,A,1,1
       N,Leeds,P,2026-12-01,A,1,1
       N,leeds,P,2026-12-01,A,1,1
+
       """,
     december,
   )

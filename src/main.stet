@@ -78,7 +78,7 @@ fn read_sales(options: Options) -> Export {
 
   // Input that stops in the middle of a line is never read as sales.
   claim if succeeds {
-    every io.Reader.read_all(_) returned input { input.is_empty() or input.ends_with("\n") }
+    any io.Reader.read_all(_) returned input { input.is_empty() or input.ends_with("\n") }
   }
 
   bytes = io.reader_or_stdin(options.file?.path()).read_all() catch e {

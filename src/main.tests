@@ -140,7 +140,7 @@ test "a short export prints no report" with scenarios {
   with_tool(() => {
     expect run_command("--month 2026-12 --expect-sales 3", input: header + bolts + refund)
       == refusal(1, "sales: expected 3, but found 2")
-    expect run_command(both, input: header + bolts + refund + padlocks.trim_suffix("4\n"))
+    expect run_command(both, input: header + bolts + refund + padlocks.replace("4\n", "\n"))
       == refusal(1, "amount: expected 1,327.00, but found 1,326.96")
     expect run_command(both, input: header + bolts + refund) == CommandResult {
       exit_code: 1,
@@ -176,7 +176,7 @@ test "an expected amount may be written in any way that a sale's may" with scena
   amounts = "12.5 +12.5 12.500 -.5 5. 007 -0 1E-2 92233720368547758.07 -92233720368547758.08"
   with_tool(() => {
     for amount in amounts.words() {
-      input = "{header}N,B,P,2026-12-01,A,1,{amount}"
+      input = "{header}N,B,P,2026-12-01,A,1,{amount}\n"
       expect run_command("--month 2026-12 --expect-amount {amount}", input: input).exit_code == 0
     }
   })

@@ -110,6 +110,14 @@ pub WrongMonth is Shown {
   fn text(self) -> LogLine { "line {@line}: {@date} isn't in {@month}" }
 }
 
+pub data CutShort {}
+
+pub CutShort is Shown {
+  fn text(self) -> LogLine {
+    "the last line has no line break, so the file may be cut short"
+  }
+}
+
 pub data LineBreakInCell { line: Int }
 
 pub LineBreakInCell is Shown {
@@ -130,6 +138,8 @@ pub fn parse(text: Str, month: time.YearMonth) -> Export {
       sale.date.year == month.year and sale.date.month == month.month
     }
   }
+
+  if not text.is_empty() and not text.ends_with("\n") { fail CutShort {} }
 
   var reader = csv.named_reader(text, ','), sales = List<Sale>(), lines = List<Int>()
   refuse_line_breaks(reader.names, reader.line)

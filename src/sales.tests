@@ -4,6 +4,7 @@ test "columns are found by name, and cells are trimmed" {
   text = """
     amount, quantity,note,invoice,date,product,branch,region
     -0.05,-1,refund,A-1 ,2026-12-31,"Bolts, 6 mm", Leeds,North
+
     """
   expected = Sale {
     region: "North",
@@ -111,7 +112,7 @@ test "a row that could be misread is refused" {
 
 test "a header may not repeat a name, but may have several columns with none" {
   header = samples.header.trim()
-  row = "N,B,P,2026-12-01,A,1,1,2,3"
+  row = "N,B,P,2026-12-01,A,1,1,2,3\n"
   expect parse("{header},note,{each("amount", "note")}\n{row}", december) fails csv.ParseError {
     kind: :duplicate_column,
     ..,

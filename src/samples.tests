@@ -5,7 +5,8 @@ import ./sales { Sale }
 pub const december = time.YearMonth { year: 2026, month: 12 }
 pub const header = "region,branch,product,date,invoice,quantity,amount\n"
 
-pub fn from_csv(rows: Str) -> List<Sale> { sales.parse("{header}{rows}", december).sales }
+// The last row needs no line break.
+pub fn from_csv(rows: Str) -> List<Sale> { sales.parse("{header}{rows}\n", december).sales }
 
 // There are few names, so that sales share groups. Some are too long, or look like other lines.
 pub table SampleName | text: Str {

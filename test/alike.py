@@ -15,7 +15,7 @@ LETTERS = ["e", "E", "\u00e9", "\u00c9", "e\u0301", "\u00df", "SS"]
 
 def warnings(lines):
     command = [os.environ["PROGRAM"], "--month", "2026-12"]
-    ran = subprocess.run(command, input="\n".join(lines).encode(), capture_output=True)
+    ran = subprocess.run(command, input=("\n".join(lines) + "\n").encode(), capture_output=True)
     assert ran.returncode == 0, ran.stderr
     text = re.sub(r"\\u\{(\w+)\}", lambda code: chr(int(code[1], 16)), ran.stderr.decode())
     return text.split("\n")[2:-1]
