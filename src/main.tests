@@ -890,3 +890,39 @@ test "a cut amount, a cut region and a header with no line break are refused" wi
 
   expect_refused(input, cut_short)
 }
+
+test "several columns may have only spaces for a name, and quoted cells are read" with scenarios {
+  input = "{header.trim()}, , ,note\r\n"
+    + "North,Leeds,\"Hinges, brass\",2026-12-02,INV-2,3,12.5, , ,\"6\"\" wide, \"\"rush\"\"\"\r\n"
+    + "North,Leeds,Bolts,2026-12-01,INV-1,1200,12000, ,x,\r\n\r\n"
+  stdout = """
+    SALES REPORT FOR 2026-12                                          Page 1
+
+    Region / Branch / Product / Sale                Quantity          Amount
+    ------------------------------------------------------------------------
+    Region: North
+      Branch: Leeds
+        Product: Bolts
+          2026-12-01  INV-1                            1,200       12,000.00
+        Total for Bolts                                1,200       12,000.00
+        Product: Hinges, brass
+          2026-12-02  INV-2                                3           12.50
+        Total for Hinges, brass                            3           12.50
+      Total for Leeds                                  1,203       12,012.50
+    Total for North                                    1,203       12,012.50
+
+    GRAND TOTAL                                        1,203       12,012.50
+    ------------------------------------------------------------------------
+    END OF REPORT
+
+    """
+  with_tool(() => {
+    ran = run_command("--month 2026-12 --expect-sales 2 --expect-amount 12012.5", input: input)
+    expect ran.exit_code == 0 and ran.stdout == stdout
+  })
+}
+
+test "a space doesn't hide a column's repeated name" with scenarios {
+  ending = each(",note, note\nN,L,B,2026-12-01,I1,1,1.00,a,b\n", ", amount\n")
+  expect_refused(header.trim() + ending, "two columns have the same name, on line 1")
+}
