@@ -121,6 +121,44 @@ test "a header may not repeat a name, but may have several columns with none" {
   expect parse("{header},,\n{row}", december).sales == from_csv("N,B,P,2026-12-01,A,1,1")
 }
 
+table ColumnName | text: Str {
+  unnamed        | ""
+  note           | "note"
+  memo           | "memo"
+  amount         | "amount"
+}
+
+table Margin | text: Str {
+  narrow     | ""
+  space      | " "
+  wide       | "\t "
+}
+
+test "a header is refused just if it repeats a name, however its names are padded or quoted" (
+  drawn: List<(Margin, ColumnName, Margin)>,
+  margin: Margin,
+) {
+  (start, sale_count, is_quoted) = (each("", "\u{feff}\r\n"), each(0, 1), each(false, true))
+  added = drawn.first_items(4)
+  cells = samples.header.trim().split(',').map(name => "{margin.text}{name}")
+    + added.map(((before, name, after)) => "{before.text}{name.text}{after.text}")
+  header = cells.map(cell => if is_quoted { quoted(cell) } else { cell }).join(",")
+  row = "N,B,P,2026-12-01,A,1,1"
+  text = "{start}{header}\n" + "{row}{",2".repeat(added.size)}\n".repeat(sale_count)
+
+  header_line = start.count("\n") + 1
+  names = added.map(column => column.1).filter(name => name != :unnamed) + [ColumnName.amount]
+  if Set.of(names).size < names.size {
+    expect parse(text, december) fails csv.ParseError { kind: :duplicate_column, line }
+      and line == header_line
+  } else {
+    expect parse(text, december) == Export {
+      sales: from_csv(row.repeat(sale_count)),
+      lines: List.filled(sale_count, header_line + 1),
+    }
+  }
+}
+
 test "a name that would break the layout is refused" {
   name = each("", " ", "a\nb", "a\u{c}b", "a\tb", "a\u{85}b", "a\u{2028}b")
   expect from_csv("N,\"{name}\",P,2026-12-01,A,1,1") fails csv.RecordError { column: "branch", .. }
