@@ -39,7 +39,8 @@
 - Cells are trimmed of spaces and tabs, and unknown columns are ignored. A name or an invoice is also
   trimmed of Unicode's other spaces, including those of no width. It has to hold something visible,
   and no control characters. An amount with a fraction of a cent is refused, and never rounded.
-- A header that repeats a name is refused, even an unknown one. Several columns may have no name.
+- A header that repeats a name is refused, even an unknown one, and even with no sale below it. Names
+  are compared once they're trimmed of spaces and tabs, and any number of them may then be empty.
 - A row with more or fewer cells than the header is refused, as when `1,234.50` isn't in quotes.
 - A line break in one of a sale's own cells gets that column's message, as any invalid value does. A
   carriage return outside quotes, with no line feed after it, is refused as a wrong line ending.

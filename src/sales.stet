@@ -56,6 +56,7 @@ data SaleRow {
 SaleRow is csv.Csv
 
 const cell_options = csv.RecordOptions { trim_cells: true }
+const cell_padding = ascii_set(" \t")
 
 fn SaleRow.to_sale(self, line: Int) -> Sale {
   Sale {
@@ -129,6 +130,19 @@ fn refuse_line_breaks(cells: [Text], line: Int) {
   if cells.any(cell => cell.has('\n') or cell.has('\r')) { fail LineBreakInCell { line } }
 }
 
+// The CSV reader looks for repeats among the names as they're written, so they're trimmed for it.
+fn with_trimmed_header(text: Str) -> Text {
+  var header = csv.reader(text, ','), changes = List<csv.Change>()
+  if not header.next() { return text }
+  for column, name in header.row {
+    trimmed = name.trim_chars(cell_padding)
+    if trimmed != name { changes.push(:set(header.row_number, column, trimmed)) }
+  }
+
+  if changes.is_empty() { return text }
+  csv.with_changes(text, csv.Writer.for_programs(','), changes)
+}
+
 // The sales in a file, in its order, and the line that each one is on.
 pub data Export { sales: List<Sale>, lines: List<Int> } where lines.size == sales.size
 
@@ -141,12 +155,13 @@ pub fn parse(text: Str, month: time.YearMonth) -> Export {
 
   if not text.is_empty() and not text.ends_with("\n") { fail CutShort {} }
 
-  var reader = csv.named_reader(text, ','), sales = List<Sale>(), lines = List<Int>()
+  file = with_trimmed_header(text)
+  var reader = csv.named_reader(file, ','), sales = List<Sale>(), lines = List<Int>()
   refuse_line_breaks(reader.names, reader.line)
 
   // Without this, an empty file would pass for a month with no sales.
   for name in csv.column_names<SaleRow>() {
-    if not reader.names.any(column => column.trim() == name) { fail MissingColumn { name } }
+    if not reader.names.has(name) { fail MissingColumn { name } }
   }
 
   while reader.next() {

@@ -236,4 +236,7 @@ test "a month may have no sales, but its file needs a header" {
   expect from_csv("").is_empty()
   expect parse("", december) fails MissingColumn { name: "region" }
   expect parse("region,branch\n", december) fails MissingColumn { name: "product" }
+  expect parse(samples.header.replace("amount", "amount\u{c}"), december) fails MissingColumn {
+    name: "amount",
+  }
 }
