@@ -926,3 +926,16 @@ test "a space doesn't hide a column's repeated name" with scenarios {
   ending = each(",note, note\nN,L,B,2026-12-01,I1,1,1.00,a,b\n", ", amount\n")
   expect_refused(header.trim() + ending, "two columns have the same name, on line 1")
 }
+
+test "an amount of 12.000 is refused, since it may mean twelve thousand" with scenarios {
+  input = "{header}N,L,B,2026-12-01,I1,1,5.00\nN,L,B,2026-12-01,I2,1,12.000\n"
+  expect_refused(input, "amount: must be a number with at most 2 decimal places, on line 3")
+}
+
+test "an expected amount of 1.000 is a wrong option" with scenarios {
+  input = "{header}N,L,B,2026-12-01,I1,1,1.00\n"
+  with_tool(() => {
+    ran = run_command("--month 2026-12 --expect-amount 1.000", input: input)
+    expect ran.exit_code == 2 and ran.stdout == "" and ran.stderr.contains("--expect-amount")
+  })
+}
