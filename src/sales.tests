@@ -206,6 +206,30 @@ test "an amount is never rounded" {
   expect from_csv("N,B,P,2026-12-01,A,1,{amount}") fails csv.RecordError { column: "amount", .. }
 }
 
+type Digit = Int where 0 <= it <= 9
+
+test "an amount is read to the cent if it has at most two places, and is otherwise refused" (
+  whole: u32?,
+  drawn: List<Digit>,
+  margin: Margin,
+) {
+  (sign, exponent) = (each("", "+", "-"), each("", "E-0"))
+  places = drawn.first_items(3).map(digit => "{digit}").join("") + "0".repeat(each(0..=3))
+  if whole is none and places.is_empty() { return }
+
+  before_point = whole.map(number => "{number}") else ""
+  text = "{margin.text}{sign}{before_point}.{places}{exponent}{margin.text}"
+  row = "N,B,P,2026-12-01,A,1,{text}"
+  if places.size > 2 {
+    expect from_csv(row) fails csv.RecordError { column: "amount", line: 2, .. }
+    expect WrittenAmount.read(text) is none
+  } else {
+    cents = "{sign}{before_point}{places.pad_end(2, '0')}".to_int()
+    expect from_csv(row)[0].amount.units == cents
+    expect WrittenAmount.read(text)?.amount.units == cents
+  }
+}
+
 test "an amount outside the file is read just as a sale's is" (picks: List<u8>) {
   pieces = ["1", "0", "25", ".", "-", "+", "e", "E-", " ", ",", "\"", "\n", "92233720368547758"]
   text = picks.first_items(5).map(pick => pieces[Int(pick) % pieces.size]).join("")
