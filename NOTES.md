@@ -39,6 +39,8 @@
 - Cells are trimmed of spaces and tabs, and unknown columns are ignored. A name or an invoice is also
   trimmed of Unicode's other spaces, including those of no width. It has to hold something visible,
   and no control characters. An amount with a fraction of a cent is refused, and never rounded.
+- An amount's decimal places are counted as they're written, before any exponent. So `1.200E-1` is
+  refused, and `12000E-3` is 12.00.
 - A header that repeats a name is refused, even an unknown one, and even with no sale below it. Names
   are compared once they're trimmed of spaces and tabs, and any number of them may then be empty.
 - A row with more or fewer cells than the header is refused, as when `1,234.50` isn't in quotes.

@@ -30,6 +30,8 @@ is CSV in UTF-8, where a refund has negative figures:
   sale between them.
 - **The last line has to end with a line break,** LF or CRLF, even if it's the header. Otherwise the
   file may have been cut short.
+- **An amount has at most two digits after its point,** even if the rest are zeros, since `12.000`
+  may mean twelve thousand.
 
 The report differs from the old one only if a figure is wider than its column, which holds
 `9,999,999` or `999,999,999.99`. The old printer shows asterisks there, and this one widens the
@@ -43,7 +45,7 @@ file that's cut between rows can't be noticed.**
 - `--expect-sales N` is the number of sales. Refunds and identical rows each count, and the header
   and blank lines don't.
 - `--expect-amount AMOUNT` is the grand total, net of refunds. Write it as a sale's amount, such as
-  `1234.5` or `-51.44`, with no commas.
+  `1234.5` or `-51.44`, with no commas and at most two decimal places.
 
 If one differs from what was read, nothing is printed, and standard error names each that does:
 

@@ -173,7 +173,7 @@ test "an invalid row is reported in place of a figure that differs" with scenari
 }
 
 test "an expected amount may be written in any way that a sale's may" with scenarios {
-  amounts = "12.5 +12.5 12.500 -.5 5. 007 -0 1E-2 92233720368547758.07 -92233720368547758.08"
+  amounts = "12.5 +12.5 12.50 -.5 5. 007 -0 1E-2 92233720368547758.07 -92233720368547758.08"
   with_tool(() => {
     for amount in amounts.words() {
       input = "{header}N,B,P,2026-12-01,A,1,{amount}\n"
@@ -185,7 +185,10 @@ test "an expected amount may be written in any way that a sale's may" with scena
 test "an expected figure of any other form is a wrong option" with scenarios {
   (option, values) = each(
     ("--expect-sales", "|-1|2.0|1,000|two"),
-    ("--expect-amount", "|1327.001|1,234.45|1e3|ten|92233720368547758.08|-92233720368547758.09"),
+    (
+      "--expect-amount",
+      "|1327.001|12.500|1,234.45|1e3|ten|92233720368547758.08|-92233720368547758.09",
+    ),
   )
 
   with_tool(() => {

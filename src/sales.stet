@@ -75,6 +75,26 @@ fn read_name(cell: Str, column: Str, line: Int) -> Name {
     else fail csv.RecordError { column, line, message: "can't be blank or hold control characters" }
 }
 
+const digits = ascii_set("0123456789")
+
+// 12.000 may mean twelve thousand, but the CSV reader allows any number of zeros after the cents.
+fn has_extra_places(amount: Str) -> Bool {
+  amount.cut('.').1 is some(fraction) and fraction.bytes.skip(0, digits) > 2
+}
+
+fn read_sale(reader: csv.Reader) -> Sale {
+  sale = reader.decode<SaleRow>(cell_options).to_sale(reader.line)
+  if has_extra_places(reader.get("amount") else panic("a sale has an amount")) {
+    fail csv.RecordError {
+      column: "amount",
+      line: reader.line,
+      message: "must be a number with at most 2 decimal places",
+    }
+  }
+
+  sale
+}
+
 // An amount from outside the file. The CSV reader parses it, so that it takes the same forms as a
 // sale's amount. `Money.read` would also accept 1.23E+11, which a spreadsheet may have rounded.
 pub data WrittenAmount { amount: Money }
@@ -91,6 +111,8 @@ pub WrittenAmount is FromText {
   misfit = "must be a number with at most 2 decimal places and no commas"
 
   fn read(text: Str) -> WrittenAmount? {
+    if has_extra_places(text) { return none }
+
     var file = csv.Writer.for_programs(',')
     file.write_row(["amount"])
     file.write_row([text])
@@ -165,7 +187,7 @@ pub fn parse(text: Str, month: time.YearMonth) -> Export {
   }
 
   while reader.next() {
-    sale = reader.decode<SaleRow>(cell_options).to_sale(reader.line)
+    sale = read_sale(reader)
 
     // This comes second, so that a sale's own cell gets the message that names its column.
     refuse_line_breaks(reader.row, reader.line)
