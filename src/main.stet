@@ -5,6 +5,7 @@ import cli
 import io
 import system
 import time
+import unix { Stderr }
 import ./alike
 import ./compare
 import ./excerpt { Selection }
@@ -129,6 +130,13 @@ fn log_checks(written: Report, sale_count: Int) {
 }
 
 fn log_warnings(warnings: [Text]) {
+  // It only succeeds if standard error took every warning, in full.
+  claim if succeeds {
+    every warning in warnings {
+      any Stderr.write(bytes) returned :done { bytes == "{warning}\n".bytes }
+    }
+  }
+
   claim Log.line.calls.map(call => call.args.s)
     == warnings.map(warning => system.unquoted_line(warning))
 
@@ -232,6 +240,9 @@ fn main() -> u8 {
   // The command runs at most once, with the options as they were given.
   claim before run(used) { cli.read<Options> returned used }
   claim run.calls.size <= 1
+
+  // Exit code 0 means that it succeeded, unless it was only asked for its help.
+  claim if result == 0 { run returned _ or cli.read<Options> failed _ }
 
   options = cli.read<Options>("salesreport") catch e { return cli.report(e) }
   if repeated_option() is some(option) {
