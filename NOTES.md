@@ -30,6 +30,7 @@
 16. When anything is printed, every line of the file after the header is blank or was read as exactly
     one sale.
 17. A file that's cut in the middle of a line is always refused.
+18. Exit code 0 means that every look-alike warning was written.
 
 ## Other rules
 - Groups are ordered by code point, so "Z" comes before "a", and "north" isn't "North". A product's
@@ -67,6 +68,8 @@
 - A warning is never cut short. It writes an invisible character or an unusual space as `\u{a0}`,
   and so too all but the ASCII of a name that isn't in composed form (NFC). A quote or a backslash
   in a name gets a backslash before it.
+- The command stops at the first warning that it can't write. Losing any other message doesn't change
+  the exit code, even a look-alike that's named after "no sales".
 - A summary lists the regions and branches in the report's order. A blank line precedes each region
   and the grand total, except at the top of a page.
 - A summary fills each page, but keeps together a region's heading and its first branch, a branch's

@@ -60,6 +60,8 @@ ends with a line for each set of them, which says where each group's first row i
     regions look alike: "North" (line 2), "north" (line 4)
     branches look alike: "New York" (line 2), "New\u{a0}York" (line 3)
 
+If one of those lines can't be written in full, the exit code is 3, though the report was printed.
+
 Regions are compared with each other, branches within one region, and products within one branch.
 Invoices aren't compared. **Neither misspellings nor letters from another alphabet are caught,** so
 there's no warning of "Cafe" beside "Café", or of a Cyrillic "о" in "North".
@@ -100,10 +102,10 @@ Each option may be given once, and neither with `--summary`. Write a name that b
 ### Exit codes
 | Exit code | Meaning |
 |-|-|
-| 0 | The report was checked, and it or its summary or excerpt was printed |
+| 0 | The report was checked, and it or its summary or excerpt was printed, with every warning |
 | 1 | The sales are invalid or differ from an expected figure, or none matches an excerpt |
 | 2 | An option is wrong, or the input can't be read |
-| 3 | The output is incomplete |
+| 3 | The output is incomplete, or a look-alike warning couldn't be written in full |
 | 4 | The old printer or the extractor disagreed, so nothing was printed |
 | 101 | The command or the Python crashed, as when Python runs out of memory |
 
@@ -128,7 +130,8 @@ A million sales take about 25 seconds, and over a gigabyte of memory.
 - The number of sales and their total amount equal each `--expect-sales` and `--expect-amount`
   figure. Giving those figures doesn't change the report.
 - Names that differ are never merged into one group.
-- Each set of names that's found to look alike gets a warning. Finding them is only tested.
+- Each set of names that's found to look alike gets a warning, and the exit code is only 0 if every
+  warning was written in full. Finding them is only tested.
 
 These proofs are about the printed text, but leave out a page's header and lines of dashes, the name
 after `Total for`, the words Region, Branch and Product, the order of the groups and sales, blank
@@ -176,5 +179,5 @@ excerpt or summary unless the report behind it has passed them:
   [test/alike.py](test/alike.py) compares the warnings with a plain model.
 - That valid sales always pass the checks, and never cause a panic. The proofs would still hold if
   the command refused them.
-- The exit codes and the messages.
+- The other exit codes, and the messages.
 - All of the Python, and the conversion of sales to and from it.

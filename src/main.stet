@@ -129,18 +129,19 @@ fn log_checks(written: Report, sale_count: Int) {
   }
 }
 
-fn log_warnings(warnings: [Text]) {
-  // It only succeeds if standard error took every warning, in full.
+// These don't go through the log, which ignores a write that fails.
+fn write_warnings(warnings: [Text]) {
+  // It succeeds just if standard error took every warning, in full, once and in order.
+  claim succeeds == every Stderr.write(_) returned outcome { outcome is :done }
   claim if succeeds {
-    every warning in warnings {
-      any Stderr.write(bytes) returned :done { bytes == "{warning}\n".bytes }
-    }
+    Stderr.write.calls.map(call => call.args.bytes) == warnings.map(warning => "{warning}\n".bytes)
   }
 
-  claim Log.line.calls.map(call => call.args.s)
-    == warnings.map(warning => system.unquoted_line(warning))
-
-  for warning in warnings { Log.line(system.unquoted_line(warning)) }
+  for warning in warnings {
+    if Stderr.write("{warning}\n") is :failed(_) {
+      fail Failure { problem: :lost_output, messages: ["a look-alike warning couldn't be written"] }
+    }
+  }
 }
 
 spec fn asked_for(all_read: [Sale], options: Options) -> [Sale] {
@@ -191,11 +192,11 @@ fn run(options: Options) {
     io.write_stdout.calls.size == 1 and io.write_stdout returned _
   }
 
-  // It then logs every warning about the names that were read.
+  // It then writes every warning about the names that were read.
   claim if succeeds {
     any read_sales(_) returned all_read {
       any alike.warnings(compared) returned warnings {
-        compared == all_read and log_warnings(warnings) returned _
+        compared == all_read and write_warnings(warnings) returned _
       }
     }
   }
@@ -230,7 +231,7 @@ fn run(options: Options) {
     log_checks(written, export.sales.size)
   }
 
-  log_warnings(alike.warnings(export))
+  write_warnings(alike.warnings(export))
 }
 
 fn main() -> u8 {

@@ -942,3 +942,15 @@ test "an expected amount of 1.000 is a wrong option" with scenarios {
     expect ran.exit_code == 2 and ran.stdout == "" and ran.stderr.contains("--expect-amount")
   })
 }
+
+test "losing any one warning gives exit code 3, and the output is as usual" with scenarios {
+  input = header + north + north.replace("North", "north") + north.replace("Leeds", "leeds")
+  command = "--month 2026-12 {each("", "--summary", "--region North")}"
+  with_tool(() => {
+    usual = run_command(command, input: input)
+    for _ in 0..each(0, 1) { Stderr.write.answer_next(:done) }
+    Stderr.write.answer_next(:failed(:full))
+    ran = run_command(command, input: input)
+    expect usual.exit_code == 0 and ran.exit_code == 3 and ran.stdout == usual.stdout
+  })
+}
