@@ -1,10 +1,7 @@
 # Notes
 
 ## Open questions
-- Should a branch's excerpt lose the page that its region's total starts? The ticket "End an excerpt
-  at its own total" only drops a page that the grand total had to itself, and keeps every other line.
-  But that would leave `Region (continued)` alone at the foot of this page, against rule 1. So for now
-  this page goes too, and the page before it ends `END OF EXCERPT`. No sale is ever on it.
+None.
 
 ## Rules that must always hold
 1. A heading is never stranded at the foot of a page.
@@ -83,6 +80,8 @@
 - An excerpt has no grand total, and a branch's has no total for its region, even if it's the only
   branch. Down to its own total, it has the lines, page breaks and widths of the report behind it.
   Later pages are left out, but standard error still counts them.
+- A branch's excerpt loses the page that its region's total starts, which would otherwise end with
+  `Region (continued)`, against rule 1. The page before it ends `END OF EXCERPT`.
 - The name after `--region` or `--branch` isn't trimmed. One that no sale could have, such as an
   empty one, gives "no sales" and isn't a wrong option.
 - "No sales" is followed by a line for each look-alike of the region that was asked for, even if

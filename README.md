@@ -32,6 +32,10 @@ is CSV in UTF-8, where a refund has negative figures:
   file may have been cut short.
 - **An amount has at most two digits after its point,** even if the rest are zeros, since `12.000`
   may mean twelve thousand.
+- **A direction mark in a name is refused,** as a control character. It can't be seen, and may come
+  with pasted text.
+
+An invoice of over 27 characters pushes its figures out of their columns, as in the old printer.
 
 The report differs from the old one only if a figure is wider than its column, which holds
 `9,999,999` or `999,999,999.99`. The old printer shows asterisks there, and this one widens the
@@ -39,8 +43,9 @@ column. The comparison then allows just the added width, and a figure in place o
 asterisks if that figure is too wide for it.
 
 ### Catching a short export
-The export has no control total, so give either or both of these from the ledger. **Without them, a
-file that's cut between rows can't be noticed.**
+The export has no control total, so give either or both of these from the ledger. They're optional,
+but **only they catch rows that were exported twice, a cut between rows, or a stray comma that leaves
+the right number of cells.** That comma keeps the number of sales, so it takes the amount to catch it.
 
 - `--expect-sales N` is the number of sales. Refunds and identical rows each count, and the header
   and blank lines don't.
@@ -64,7 +69,8 @@ If one of those lines can't be written in full, the exit code is 3, though the r
 
 Regions are compared with each other, branches within one region, and products within one branch.
 Invoices aren't compared. **Neither misspellings nor letters from another alphabet are caught,** so
-there's no warning of "Cafe" beside "Café", or of a Cyrillic "о" in "North".
+there's no warning of "Cafe" beside "Café", or of a Cyrillic "о" in "North". Nor is there one for a
+curly apostrophe beside a straight one, another kind of hyphen, or the Turkish `İ` beside `I` or `i`.
 
 ### A summary with page numbers
 `--summary` prints each branch's and region's total in place of the report, with its pages in the
@@ -165,8 +171,10 @@ excerpt or summary unless the report behind it has passed them:
 - The extractor accepts the report, and finds each sale that was read, once, and nothing else.
 
 **Only tested:**
-- Reading the CSV. Every proof and check starts from the sales that it gives, so only the expected
-  figures can catch a row that's lost or misread.
+- Reading the CSV, including that each line after the header is blank or is exactly one sale, and the
+  rules on line breaks in cells, decimal places and repeated column names. The proofs and checks of
+  the pages start from the sales that it gives, so only the expected figures can catch a row that's
+  lost or misread.
 - That a widened report's dashes, spacing and starred lines differ by no more than the added width
   and the restored figures. [test/widened.py](test/widened.py) compares it with what the old printer
   gives when its columns are as wide.

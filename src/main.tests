@@ -509,6 +509,31 @@ test "a branch's excerpt loses a page that would only repeat the region's headin
   })
 }
 
+test "a branch's excerpt of one sale fits one page, however short" with scenarios {
+  stdout = """
+    SALES EXCERPT FOR 2026-12                                         Page 1
+
+    Region / Branch / Product / Sale                Quantity          Amount
+    ------------------------------------------------------------------------
+    Region: North
+      Branch: Leeds
+        Product: Bolts
+          2026-12-01  INV-1                                2           10.25
+        Total for Bolts                                    2           10.25
+      Total for Leeds                                      2           10.25
+    ------------------------------------------------------------------------
+    END OF EXCERPT
+
+    """
+  with_tool(() => {
+    ran = run_command(
+      "--month 2026-12 --page-length 12 --region North --branch Leeds",
+      input: header + "North,Leeds,Bolts,2026-12-01,INV-1,2,10.25\n",
+    )
+    expect ran.exit_code == 0 and ran.stdout == stdout
+  })
+}
+
 test "a branch's excerpt keeps a page that its own total starts" with scenarios {
   stdout = """
     SALES EXCERPT FOR 2026-12                                         Page 1

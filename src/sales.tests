@@ -160,7 +160,7 @@ test "a header is refused just if it repeats a name, however its names are padde
 }
 
 test "a name that would break the layout is refused" {
-  name = each("", " ", "a\nb", "a\u{c}b", "a\tb", "a\u{85}b", "a\u{2028}b")
+  name = each("", " ", "a\nb", "a\u{c}b", "a\tb", "a\u{85}b", "a\u{2028}b", "a\u{200e}")
   expect from_csv("N,\"{name}\",P,2026-12-01,A,1,1") fails csv.RecordError { column: "branch", .. }
 }
 
