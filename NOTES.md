@@ -4,30 +4,25 @@
 None.
 
 ## Rules that must always hold
-1. A heading is never stranded at the foot of a page.
-2. The amount carried forward equals the next page's amount brought forward, to the cent, and is
-   the sum of the sales printed so far.
-3. A report whose figures fit their columns matches the old output byte for byte.
-4. The extractor recovers every sale, once, under its own region, branch and product.
-5. Every subtotal is the sum of its group's sales.
-6. No page is longer than the paper.
-7. A report that hasn't passed the comparison and the extraction is never printed, and nor is a
+1. A heading is never stranded at the foot of a page, in a report, an excerpt or a summary.
+2. In all three, the amount carried forward equals the next page's amount brought forward, to the
+   cent. It's the sum of the sales printed so far, or in a summary, of the branches.
+3. No page of any of them is longer than the paper.
+4. A report whose figures fit their columns matches the old output byte for byte.
+5. The extractor recovers every sale from a report, once, under its own region, branch and product.
+   It never accepts an excerpt or a summary as the month's report.
+6. A report that hasn't passed the comparison and the extraction is never printed, and nor is a
    summary or an excerpt that's made from it.
-8. Nothing is printed if the whole file's number of sales or grand total differs from a figure that
-   the user gave for it.
-9. When the user's figures agree, the report is byte for byte what it would be without them.
-10. Names that look alike are always warned of, and are never merged.
-11. Every subtotal and page number in a summary is what the month's report shows for that group.
-12. An excerpt has every sale of its region or branch, and no other.
-13. The extractor never accepts an excerpt or a summary as the month's report.
-14. Rules 1, 2 and 6 hold of excerpts and summaries too. A summary carries forward the sum of the
-    branches printed so far.
-15. An excerpt's last total is that of the region or branch that was asked for, and is the figure that
-    the month's report shows for it.
-16. When anything is printed, every line of the file after the header is blank or was read as exactly
-    one sale.
-17. A file that's cut in the middle of a line is always refused.
-18. Exit code 0 means that every look-alike warning was written.
+7. Every subtotal is the sum of its group's sales.
+8. Every subtotal and page number in a summary is what the month's report shows for that group.
+9. An excerpt has every sale of the region or branch that was asked for, and no other. Its last total
+   is that group's, and is the figure that the month's report shows for it.
+10. Nothing is printed if the whole file's number of sales or grand total differs from a figure that
+    the user gave for it. If they agree, the report is byte for byte what it would be without them.
+11. Names that look alike are never merged, and are always warned of: exit code 0 means that every
+    warning was written.
+12. When anything is printed, every line of the file after the header is blank or was read as exactly
+    one sale. A file that's cut in the middle of a line is always refused.
 
 ## Other rules
 - Groups are ordered by code point, so "Z" comes before "a", and "north" isn't "North". A product's
@@ -77,11 +72,6 @@ None.
 - A total's label in a summary is cut at 32 characters. Headings and branches are never cut. A branch
   whose name is over 30 characters has it on a line of its own, above its pages and figures.
 - Page numbers, and the counts in `summary pages:` and `excerpt:`, have no commas.
-- An excerpt has no grand total, and a branch's has no total for its region, even if it's the only
-  branch. Down to its own total, it has the lines, page breaks and widths of the report behind it.
-  Later pages are left out, but standard error still counts them.
-- A branch's excerpt loses the page that its region's total starts, which would otherwise end with
-  `Region (continued)`, against rule 1. The page before it ends `END OF EXCERPT`.
 - The name after `--region` or `--branch` isn't trimmed. One that no sale could have, such as an
   empty one, gives "no sales" and isn't a wrong option.
 - "No sales" is followed by a line for each look-alike of the region that was asked for, even if

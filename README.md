@@ -90,8 +90,8 @@ and the messages after that are about the report.
 ### An excerpt for a region or a branch
 `--region NAME`, with or without `--branch NAME`, prints the report that those sales alone would
 give, from page 1 down to the total of the region or branch that was asked for. So it has no grand
-total, and a branch's has no total for its region. A last page that had only those totals is left out.
-It's titled `SALES EXCERPT FOR` and ends `END OF EXCERPT`, so the extractor refuses it.
+total, and a branch's has no total for its region, even if it's the only branch. Any later pages are
+left out. It's titled `SALES EXCERPT FOR` and ends `END OF EXCERPT`, so the extractor refuses it.
 
 The report behind it is checked in full, like any other. Standard error begins
 `excerpt: 3 of 9 sales`, and the messages after that, with their count of pages, are about that report.
