@@ -6,13 +6,50 @@ import ./samples { december, from_csv, header }
 
 const north = "North,Leeds,Bolts,2026-12-01,A-1,1200,1234.50\n"
 const south = "South,Hove,Nuts,2026-12-09,A-2,-1,-0.05\n"
+const refund = "North,Leeds,Bolts,2026-12-09,CRN-0017,-50,-51.44\n"
+const padlocks = "South,Brighton,Padlocks,2026-12-18,INV-1007,6,143.94\n"
+
+const nine_sales = """
+  North,Leeds,Bolts,2026-12-01,INV-1001,1200,1234.50
+  South,Brighton,"Hinges, brass",2026-12-02,INV-1002,40,318.00
+  North,York,Nuts,2026-12-02,INV-1003,5000,425.00
+  North,Leeds,Washers,2026-12-04,INV-1004,800,64.80
+  North,Leeds,Bolts,2026-12-09,CRN-0017,-50,-51.44
+  South,Brighton,"Hinges, brass",2026-12-11,INV-1005,12,95.40
+  North,York,Nuts,2026-12-15,INV-1006,250,21.25
+  South,Brighton,Padlocks,2026-12-18,INV-1007,6,143.94
+  North,York,Nuts,2026-12-22,INV-1008,1000,85.00
+
+  """
+
+fn norwich(sale_count: Int) -> Text {
+  var rows = ""
+  for n in 1..=sale_count {
+    rows.add("East,Norwich,Bolts,2026-12-0{n},INV-{n},{n},{n}0.25\n")
+  }
+
+  rows
+}
+
+const beside_norwich =
+  "East,Ipswich,Nuts,2026-12-20,INV-90,100,900.00\nWest,Norwich,Nuts,2026-12-21,INV-91,7,70.00\n"
+
+const cut_short = "the last line has no line break, so the file may be cut short"
 
 fn with_tool(scene: fn()) {
   scenarios.run(main, autostart: false, files: [("sales.csv", header + south + north)], scene)
 }
 
-fn refusal(exit_code: u8, message: Str) -> CommandResult {
-  CommandResult { exit_code, stderr: "salesreport: {message}\n" }
+fn refusal(exit_code: u8, messages: [Text]) -> CommandResult {
+  CommandResult { exit_code, stderr: messages.map(message => "salesreport: {message}\n").join("") }
+}
+
+// A faulty file is refused in the same way whatever was asked for, and before any figure differs.
+fn expect_refused(input: Str, message: Str) {
+  options = each("", "--summary", "--region N", "--expect-sales 9 --expect-amount 9")
+  with_tool(() => {
+    expect run_command("--month 2026-12 {options}", input: input) == refusal(1, [message])
+  })
 }
 
 test "a report that fits is the old printer's" with scenarios {
@@ -50,19 +87,20 @@ test "a no-break space after a name doesn't split its subtotal" with scenarios {
 test "a name that's only a no-break space is blank" with scenarios {
   with_tool(() => {
     expect run_command("--month 2026-12", input: header + north.replace("Leeds", "\u{a0}"))
-      == refusal(1, "branch: can't be blank or hold control characters, on line 2")
+      == refusal(1, ["branch: can't be blank or hold control characters, on line 2"])
   })
 }
 
 test "bad input and bad options print no report" with scenarios {
   with_tool(() => {
     expect run_command("--month 2026-11 sales.csv")
-      == refusal(1, "line 2: 2026-12-09 isn't in 2026-11")
-    expect run_command("--month 2026-12") == refusal(1, "the first line has no column named region")
-    expect run_command("--month 2026-12", input: [0xff]) == refusal(1, "the input isn't UTF-8")
-    expect run_command("--month 2026-12 x") == refusal(2, `"x": no such file or folder`)
+      == refusal(1, ["line 2: 2026-12-09 isn't in 2026-11"])
+    expect run_command("--month 2026-12")
+      == refusal(1, ["the first line has no column named region"])
+    expect run_command("--month 2026-12", input: [0xff]) == refusal(1, ["the input isn't UTF-8"])
+    expect run_command("--month 2026-12 x") == refusal(2, [`"x": no such file or folder`])
     expect run_command("--month 2026-12", input: header + north.replace("Leeds", ""))
-      == refusal(1, "branch: can't be blank or hold control characters, on line 2")
+      == refusal(1, ["branch: can't be blank or hold control characters, on line 2"])
     for options in ["", "--month 0000-12", "--month 2026-12 --page-length 11"] {
       expect run_command("sales.csv {options}") is CommandResult { exit_code: 2, stdout: "", .. }
     }
@@ -74,7 +112,7 @@ test "nothing is printed if the old printer disagrees" with scenarios {
   Legacy.print_report.answer_next(right.replace("Region: North", "Region:  North"))
   message = `line 5 of the report is "Region: North", but the old printer's is "Region:  North"`
   with_tool(() => {
-    expect run_command("--month 2026-12 sales.csv") == refusal(4, message)
+    expect run_command("--month 2026-12 sales.csv") == refusal(4, [message])
   })
 }
 
@@ -82,7 +120,7 @@ test "nothing is printed if the extractor loses, repeats or changes a sale" with
   Legacy.extract.answer_next(from_csv(north + each("", south + south, south.replace("05", "06"))))
   message = "the extractor didn't recover the sales that were given"
   with_tool(() => {
-    expect run_command("--month 2026-12 sales.csv") == refusal(4, message)
+    expect run_command("--month 2026-12 sales.csv") == refusal(4, [message])
   })
 }
 
@@ -100,7 +138,7 @@ test "nothing is printed if the extractor refuses the report"
   reason = "page 3: Total for Nuts isn't the sum of its sales"
   with_tool(() => {
     expect run_command("--month 2026-12 --page-length 12 sales.csv")
-      == refusal(4, "the extractor refused the report: \"{reason}\"")
+      == refusal(4, ["the extractor refused the report: \"{reason}\""])
   })
 }
 
@@ -112,14 +150,10 @@ test "lost output is a failure" with scenarios {
   })
 }
 
-const bolts = "North,Leeds,Bolts,2026-12-01,INV-1001,1200,1234.50\n"
-const refund = "North,Leeds,Bolts,2026-12-09,CRN-0017,-50,-51.44\n"
-const padlocks = "South,Brighton,Padlocks,2026-12-18,INV-1007,6,143.94\n"
-
-test "figures that agree change nothing" with scenarios {
+test "expected figures that agree change nothing" with scenarios {
   nuts = "North,Leeds,Nuts,2026-12-02,INV-1,1,5.00\n"
   (rows, count, amount) = each(
-    (bolts + refund + padlocks, 3, "1327.00"),
+    (north + refund + padlocks, 3, "1327.00"),
     (nuts + nuts + "\nNorth,Leeds,Nuts,2026-12-03,CRN-1,-4,-20.50\n", 3, "-10.5"),
     ("", 0, "0"),
   )
@@ -138,15 +172,14 @@ test "figures that agree change nothing" with scenarios {
 test "a short export prints no report" with scenarios {
   both = "--month 2026-12 --expect-sales 3 --expect-amount 1327.00"
   with_tool(() => {
-    expect run_command("--month 2026-12 --expect-sales 3", input: header + bolts + refund)
-      == refusal(1, "sales: expected 3, but found 2")
-    expect run_command(both, input: header + bolts + refund + padlocks.replace("4\n", "\n"))
-      == refusal(1, "amount: expected 1,327.00, but found 1,326.96")
-    expect run_command(both, input: header + bolts + refund) == CommandResult {
-      exit_code: 1,
-      stderr: "salesreport: sales: expected 3, but found 2\n"
-        + "salesreport: amount: expected 1,327.00, but found 1,183.06\n",
-    }
+    expect run_command("--month 2026-12 --expect-sales 3", input: header + north + refund)
+      == refusal(1, ["sales: expected 3, but found 2"])
+    expect run_command(both, input: header + north + refund + padlocks.replace("4\n", "\n"))
+      == refusal(1, ["amount: expected 1,327.00, but found 1,326.96"])
+    expect run_command(both, input: header + north + refund) == refusal(1, [
+      "sales: expected 3, but found 2",
+      "amount: expected 1,327.00, but found 1,183.06",
+    ])
   })
 }
 
@@ -161,14 +194,14 @@ test "every figure that's given has to agree exactly" with scenarios {
   )
 
   with_tool(() => {
-    expect run_command("--month 2026-12 {options} sales.csv") == refusal(1, message)
+    expect run_command("--month 2026-12 {options} sales.csv") == refusal(1, [message])
   })
 }
 
 test "an invalid row is reported in place of a figure that differs" with scenarios {
   with_tool(() => {
     expect run_command("--month 2026-11 --expect-sales 9 --expect-amount 9 sales.csv")
-      == refusal(1, "line 2: 2026-12-09 isn't in 2026-11")
+      == refusal(1, ["line 2: 2026-12-09 isn't in 2026-11"])
   })
 }
 
@@ -182,7 +215,7 @@ test "an expected amount may be written in any way that a sale's may" with scena
   })
 }
 
-test "an expected figure of any other form is a wrong option" with scenarios {
+test "an expected figure that isn't a count or an amount is a wrong option" with scenarios {
   (option, values) = each(
     ("--expect-sales", "|-1|2.0|1,000|two"),
     (
@@ -202,7 +235,7 @@ test "an expected figure of any other form is a wrong option" with scenarios {
 test "names that look alike are warned of last, and stay separate groups" with scenarios {
   (rows, options, warnings) = each(
     (
-      bolts + padlocks + "north,Leeds,Bolts,2026-12-20,INV-1009,10,10.29\n",
+      north + padlocks + "north,Leeds,Bolts,2026-12-20,INV-1009,10,10.29\n",
       "",
       `regions look alike: "North" (line 2), "north" (line 4)`,
     ),
@@ -245,22 +278,9 @@ test "there's no warning of invoices, or without a report" with scenarios {
     expect ran.exit_code == 0 and not ran.stderr.contains("alike")
     input = header + north + north.replace("North", "north")
     expect run_command("--month 2026-12 --expect-sales 3", input: input)
-      == refusal(1, "sales: expected 3, but found 2")
+      == refusal(1, ["sales: expected 3, but found 2"])
   })
 }
-
-const nine_sales = """
-  North,Leeds,Bolts,2026-12-01,INV-1001,1200,1234.50
-  South,Brighton,"Hinges, brass",2026-12-02,INV-1002,40,318.00
-  North,York,Nuts,2026-12-02,INV-1003,5000,425.00
-  North,Leeds,Washers,2026-12-04,INV-1004,800,64.80
-  North,Leeds,Bolts,2026-12-09,CRN-0017,-50,-51.44
-  South,Brighton,"Hinges, brass",2026-12-11,INV-1005,12,95.40
-  North,York,Nuts,2026-12-15,INV-1006,250,21.25
-  South,Brighton,Padlocks,2026-12-18,INV-1007,6,143.94
-  North,York,Nuts,2026-12-22,INV-1008,1000,85.00
-
-  """
 
 test "an excerpt is the report of one region, and the expected figures are the whole file's"
     with scenarios {
@@ -411,18 +431,6 @@ test "a region's excerpt ends at the region's total" with scenarios {
   })
 }
 
-fn norwich(sale_count: Int) -> Text {
-  var rows = ""
-  for n in 1..=sale_count {
-    rows.add("East,Norwich,Bolts,2026-12-0{n},INV-{n},{n},{n}0.25\n")
-  }
-
-  rows
-}
-
-const beside_norwich =
-  "East,Ipswich,Nuts,2026-12-20,INV-90,100,900.00\nWest,Norwich,Nuts,2026-12-21,INV-91,7,70.00\n"
-
 test "an excerpt loses a page that the grand total had to itself" with scenarios {
   stdout = """
     SALES EXCERPT FOR 2026-12                                         Page 1
@@ -449,7 +457,7 @@ test "an excerpt loses a page that the grand total had to itself" with scenarios
   })
 }
 
-test "the month's report keeps that page" with scenarios {
+test "the grand total gets a page to itself if the page before is full" with scenarios {
   stdout = """
     SALES REPORT FOR 2026-12                                          Page 1
 
@@ -611,7 +619,8 @@ test "a region's excerpt keeps a page that its own total starts" with scenarios 
   })
 }
 
-test "the file's only branch has no region's total either, and stays widened" with scenarios {
+test "an excerpt of the file's only branch has no region's total, and stays widened"
+    with scenarios {
   rows = """
     North,Leeds,Rivets,2026-12-01,INV-1,9999999,500.00
     North,Leeds,Rivets,2026-12-02,INV-2,1,0.01
@@ -663,7 +672,7 @@ test "no excerpt is printed if no sale matches" with scenarios {
 
   with_tool(() => {
     expect run_command("--month 2026-12 {options}", input: header + nine_sales)
-      == refusal(1, "{message}\nsalesreport: {hint}")
+      == refusal(1, [message, hint])
   })
 }
 
@@ -671,11 +680,11 @@ test "the whole file is checked first, for an excerpt or a summary too" with sce
   options = "--month 2026-12 {each("--region North", "--region Nowhere", "--summary")}"
   with_tool(() => {
     expect run_command(options, input: header + north + south.replace("-12-", "-11-"))
-      == refusal(1, "line 3: 2026-11-09 isn't in 2026-12")
+      == refusal(1, ["line 3: 2026-11-09 isn't in 2026-12"])
     expect run_command("{options} --expect-sales 1 sales.csv")
-      == refusal(1, "sales: expected 1, but found 2")
+      == refusal(1, ["sales: expected 1, but found 2"])
     expect run_command("{options} --expect-amount 1234.50 sales.csv")
-      == refusal(1, "amount: expected 1,234.50, but found 1,234.45")
+      == refusal(1, ["amount: expected 1,234.50, but found 1,234.45"])
   })
 }
 
@@ -703,21 +712,21 @@ test "only a second use of the option itself is a repeat" with scenarios {
   with_tool(() => {
     expect run_command("--month 2026-11 --month 2026-12 --region North sales.csv").exit_code == 0
     expect run_command("--month 2026-12 --region=--region sales.csv")
-      == refusal(1, `no sales for region "--region"`)
+      == refusal(1, [`no sales for region "--region"`])
     expect run_command("--month 2026-12 --region North -- --region")
-      == refusal(2, `"--region": no such file or folder`)
+      == refusal(2, [`"--region": no such file or folder`])
     expect run_command("--month 2026-12 --branch -- --region A --region B").exit_code == 2
   })
 }
 
-test "nothing is printed unless the report behind it passes both checks" with scenarios {
+test "no excerpt or summary is printed unless its report passes both checks" with scenarios {
   options = "--month 2026-12 {each("--region North", "--summary")} sales.csv"
   with_tool(() => {
     Legacy.print_report.answer_next("")
     expect run_command(options) is CommandResult { exit_code: 4, stdout: "", .. }
     Legacy.extract.answer_next([])
     expect run_command(options)
-      == refusal(4, "the extractor didn't recover the sales that were given")
+      == refusal(4, ["the extractor didn't recover the sales that were given"])
   })
 }
 
@@ -880,14 +889,6 @@ test "a lost summary or excerpt is a failure" with scenarios {
   })
 }
 
-// A faulty file is refused in the same way whatever was asked for, and before any figure differs.
-fn expect_refused(input: Str, message: Str) {
-  options = each("", "--summary", "--region N", "--expect-sales 9 --expect-amount 9")
-  with_tool(() => {
-    expect run_command("--month 2026-12 {options}", input: input) == refusal(1, message)
-  })
-}
-
 test "two stray quotes don't lose the sale between them" with scenarios {
   input = """
     region,branch,product,date,invoice,quantity,amount,note
@@ -899,19 +900,17 @@ test "two stray quotes don't lose the sale between them" with scenarios {
   expect_refused(input, "a cell holds a line break, on line 2")
 }
 
-const cut_short = "the last line has no line break, so the file may be cut short"
-
 test "a file that's cut in its last cell is refused, though both figures agree" with scenarios {
   input = "region,branch,product,date,invoice,amount,quantity\nN,L,B,2026-12-01,I1,1234.50,12"
   with_tool(() => {
     expect run_command("--month 2026-12 --expect-sales 1 --expect-amount 1234.50", input: input)
-      == refusal(1, cut_short)
+      == refusal(1, [cut_short])
   })
 }
 
 test "a cut amount, a cut region and a header with no line break are refused" with scenarios {
   input = each(
-    header + bolts + refund + padlocks.trim_suffix("4\n"),
+    header + north + refund + padlocks.trim_suffix("4\n"),
     "branch,product,date,invoice,quantity,amount,region\nL,B,2026-12-01,I1,1,1.00,Nor",
     header.trim(),
   )
