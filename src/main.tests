@@ -4,12 +4,12 @@ import ./legacy { Legacy }
 import ./sales { Sale }
 import ./samples { december, from_csv, header }
 
-const north = "North,Leeds,Bolts,2026-12-01,A-1,1200,1234.50\n"
-const south = "South,Hove,Nuts,2026-12-09,A-2,-1,-0.05\n"
-const refund = "North,Leeds,Bolts,2026-12-09,CRN-0017,-50,-51.44\n"
-const padlocks = "South,Brighton,Padlocks,2026-12-18,INV-1007,6,143.94\n"
+pub const north = "North,Leeds,Bolts,2026-12-01,A-1,1200,1234.50\n"
+pub const south = "South,Hove,Nuts,2026-12-09,A-2,-1,-0.05\n"
+pub const refund = "North,Leeds,Bolts,2026-12-09,CRN-0017,-50,-51.44\n"
+pub const padlocks = "South,Brighton,Padlocks,2026-12-18,INV-1007,6,143.94\n"
 
-const nine_sales = """
+pub const nine_sales = """
   North,Leeds,Bolts,2026-12-01,INV-1001,1200,1234.50
   South,Brighton,"Hinges, brass",2026-12-02,INV-1002,40,318.00
   North,York,Nuts,2026-12-02,INV-1003,5000,425.00
@@ -22,7 +22,7 @@ const nine_sales = """
 
   """
 
-fn norwich(sale_count: Int) -> Text {
+pub fn norwich(sale_count: Int) -> Text {
   var rows = ""
   for n in 1..=sale_count {
     rows.add("East,Norwich,Bolts,2026-12-0{n},INV-{n},{n},{n}0.25\n")
@@ -34,22 +34,12 @@ fn norwich(sale_count: Int) -> Text {
 const beside_norwich =
   "East,Ipswich,Nuts,2026-12-20,INV-90,100,900.00\nWest,Norwich,Nuts,2026-12-21,INV-91,7,70.00\n"
 
-const cut_short = "the last line has no line break, so the file may be cut short"
-
-fn with_tool(scene: fn()) {
+pub fn with_tool(scene: fn()) {
   scenarios.run(main, autostart: false, files: [("sales.csv", header + south + north)], scene)
 }
 
-fn refusal(exit_code: u8, messages: [Text]) -> CommandResult {
+pub fn refusal(exit_code: u8, messages: [Text]) -> CommandResult {
   CommandResult { exit_code, stderr: messages.map(message => "salesreport: {message}\n").join("") }
-}
-
-// A faulty file is refused in the same way whatever was asked for, and before any figure differs.
-fn expect_refused(input: Str, message: Str) {
-  options = each("", "--summary", "--region N", "--expect-sales 9 --expect-amount 9")
-  with_tool(() => {
-    expect run_command("--month 2026-12 {options}", input: input) == refusal(1, [message])
-  })
 }
 
 test "a report that fits is the old printer's" with scenarios {
@@ -73,37 +63,6 @@ test "a total that doesn't fit is printed in full, with a notice" with scenarios
       the pages were widened to 74 characters, and otherwise match
 
       """
-  })
-}
-
-test "a no-break space after a name doesn't split its subtotal" with scenarios {
-  input = header + north + north.replace("North", "North\u{a0}")
-  with_tool(() => {
-    expect run_command("--month 2026-12", input: input).stdout
-      == Legacy.print_report(december, from_csv(north + north), 60)
-  })
-}
-
-test "a name that's only a no-break space is blank" with scenarios {
-  with_tool(() => {
-    expect run_command("--month 2026-12", input: header + north.replace("Leeds", "\u{a0}"))
-      == refusal(1, ["branch: can't be blank or hold control characters, on line 2"])
-  })
-}
-
-test "bad input and bad options print no report" with scenarios {
-  with_tool(() => {
-    expect run_command("--month 2026-11 sales.csv")
-      == refusal(1, ["line 2: 2026-12-09 isn't in 2026-11"])
-    expect run_command("--month 2026-12")
-      == refusal(1, ["the first line has no column named region"])
-    expect run_command("--month 2026-12", input: [0xff]) == refusal(1, ["the input isn't UTF-8"])
-    expect run_command("--month 2026-12 x") == refusal(2, [`"x": no such file or folder`])
-    expect run_command("--month 2026-12", input: header + north.replace("Leeds", ""))
-      == refusal(1, ["branch: can't be blank or hold control characters, on line 2"])
-    for options in ["", "--month 0000-12", "--month 2026-12 --page-length 11"] {
-      expect run_command("sales.csv {options}") is CommandResult { exit_code: 2, stdout: "", .. }
-    }
   })
 }
 
@@ -147,88 +106,6 @@ test "lost output is a failure" with scenarios {
     process = start_command("--month 2026-12 sales.csv")
     process.close_output()
     expect process.wait_for_exit(1m) == 3
-  })
-}
-
-test "expected figures that agree change nothing" with scenarios {
-  nuts = "North,Leeds,Nuts,2026-12-02,INV-1,1,5.00\n"
-  (rows, count, amount) = each(
-    (north + refund + padlocks, 3, "1327.00"),
-    (nuts + nuts + "\nNorth,Leeds,Nuts,2026-12-03,CRN-1,-4,-20.50\n", 3, "-10.5"),
-    ("", 0, "0"),
-  )
-
-  with_tool(() => {
-    plain = run_command("--month 2026-12", input: header + rows)
-    expect plain.exit_code == 0
-      and plain.stdout == Legacy.print_report(december, from_csv(rows), 60)
-    (by_count, by_amount) = ("--expect-sales {count}", "--expect-amount {amount}")
-    for options in [by_count, by_amount, "{by_count} {by_amount}"] {
-      expect run_command("--month 2026-12 {options}", input: header + rows) == plain
-    }
-  })
-}
-
-test "a short export prints no report" with scenarios {
-  both = "--month 2026-12 --expect-sales 3 --expect-amount 1327.00"
-  with_tool(() => {
-    expect run_command("--month 2026-12 --expect-sales 3", input: header + north + refund)
-      == refusal(1, ["sales: expected 3, but found 2"])
-    expect run_command(both, input: header + north + refund + padlocks.replace("4\n", "\n"))
-      == refusal(1, ["amount: expected 1,327.00, but found 1,326.96"])
-    expect run_command(both, input: header + north + refund) == refusal(1, [
-      "sales: expected 3, but found 2",
-      "amount: expected 1,327.00, but found 1,183.06",
-    ])
-  })
-}
-
-test "every figure that's given has to agree exactly" with scenarios {
-  (options, message) = each(
-    ("--expect-sales 0", "sales: expected 0, but found 2"),
-    ("--expect-amount 1234.44", "amount: expected 1,234.44, but found 1,234.45"),
-    ("--expect-amount 1234.46", "amount: expected 1,234.46, but found 1,234.45"),
-    ("--expect-amount -1234.45", "amount: expected -1,234.45, but found 1,234.45"),
-    ("--expect-sales 3 --expect-sales 2", "sales: expected 3, but found 2"),
-    ("--expect-amount 0 --expect-amount 1234.45", "amount: expected 0.00, but found 1,234.45"),
-  )
-
-  with_tool(() => {
-    expect run_command("--month 2026-12 {options} sales.csv") == refusal(1, [message])
-  })
-}
-
-test "an invalid row is reported in place of a figure that differs" with scenarios {
-  with_tool(() => {
-    expect run_command("--month 2026-11 --expect-sales 9 --expect-amount 9 sales.csv")
-      == refusal(1, ["line 2: 2026-12-09 isn't in 2026-11"])
-  })
-}
-
-test "an expected amount may be written in any way that a sale's may" with scenarios {
-  amounts = "12.5 +12.5 12.50 -.5 5. 007 -0 1E-2 92233720368547758.07 -92233720368547758.08"
-  with_tool(() => {
-    for amount in amounts.words() {
-      input = "{header}N,B,P,2026-12-01,A,1,{amount}\n"
-      expect run_command("--month 2026-12 --expect-amount {amount}", input: input).exit_code == 0
-    }
-  })
-}
-
-test "an expected figure that isn't a count or an amount is a wrong option" with scenarios {
-  (option, values) = each(
-    ("--expect-sales", "|-1|2.0|1,000|two"),
-    (
-      "--expect-amount",
-      "|1327.001|12.500|1,234.45|1e3|ten|92233720368547758.08|-92233720368547758.09",
-    ),
-  )
-
-  with_tool(() => {
-    for value in values.split('|') {
-      ran = run_command("--month 2026-12 {option}={value} sales.csv")
-      expect ran.exit_code == 2 and ran.stdout == "" and ran.stderr.contains(option)
-    }
   })
 }
 
@@ -676,49 +553,6 @@ test "no excerpt is printed if no sale matches" with scenarios {
   })
 }
 
-test "the whole file is checked first, for an excerpt or a summary too" with scenarios {
-  options = "--month 2026-12 {each("--region North", "--region Nowhere", "--summary")}"
-  with_tool(() => {
-    expect run_command(options, input: header + north + south.replace("-12-", "-11-"))
-      == refusal(1, ["line 3: 2026-11-09 isn't in 2026-12"])
-    expect run_command("{options} --expect-sales 1 sales.csv")
-      == refusal(1, ["sales: expected 1, but found 2"])
-    expect run_command("{options} --expect-amount 1234.50 sales.csv")
-      == refusal(1, ["amount: expected 1,234.50, but found 1,234.45"])
-  })
-}
-
-test "options that don't go together are refused before anything is read" with scenarios {
-  (options, message) = each(
-    ("--branch Leeds", "--branch needs --region"),
-    ("--region North --region South", "--region can only be given once"),
-    ("--region=North --region North", "--region can only be given once"),
-    ("--region North --branch Leeds --branch York", "--branch can only be given once"),
-    ("--summary --region North", "--summary can't be used with --region or --branch"),
-    (
-      "--region North --branch Leeds --summary",
-      "--summary can't be used with --region or --branch",
-    ),
-    ("--summary --branch Leeds", "--branch needs --region"),
-  )
-
-  with_tool(() => {
-    ran = run_command("--month 2026-12 {options}", input: each("", header + nine_sales))
-    expect ran.exit_code == 2 and ran.stdout == "" and ran.stderr.contains(message)
-  })
-}
-
-test "only a second use of the option itself is a repeat" with scenarios {
-  with_tool(() => {
-    expect run_command("--month 2026-11 --month 2026-12 --region North sales.csv").exit_code == 0
-    expect run_command("--month 2026-12 --region=--region sales.csv")
-      == refusal(1, [`no sales for region "--region"`])
-    expect run_command("--month 2026-12 --region North -- --region")
-      == refusal(2, [`"--region": no such file or folder`])
-    expect run_command("--month 2026-12 --branch -- --region A --region B").exit_code == 2
-  })
-}
-
 test "no excerpt or summary is printed unless its report passes both checks" with scenarios {
   options = "--month 2026-12 {each("--region North", "--summary")} sales.csv"
   with_tool(() => {
@@ -886,84 +720,6 @@ test "a lost summary or excerpt is a failure" with scenarios {
     process = start_command("--month 2026-12 {options} sales.csv")
     process.close_output()
     expect process.wait_for_exit(1m) == 3
-  })
-}
-
-test "two stray quotes don't lose the sale between them" with scenarios {
-  input = """
-    region,branch,product,date,invoice,quantity,amount,note
-    N,L,B,2026-12-01,I1,1,1.00,"
-    N,L,B,2026-12-01,I2,1,2.00,"
-    N,L,B,2026-12-01,I3,1,4.00,x
-
-    """
-  expect_refused(input, "a cell holds a line break, on line 2")
-}
-
-test "a file that's cut in its last cell is refused, though both figures agree" with scenarios {
-  input = "region,branch,product,date,invoice,amount,quantity\nN,L,B,2026-12-01,I1,1234.50,12"
-  with_tool(() => {
-    expect run_command("--month 2026-12 --expect-sales 1 --expect-amount 1234.50", input: input)
-      == refusal(1, [cut_short])
-  })
-}
-
-test "a cut amount, a cut region and a header with no line break are refused" with scenarios {
-  input = each(
-    header + north + refund + padlocks.trim_suffix("4\n"),
-    "branch,product,date,invoice,quantity,amount,region\nL,B,2026-12-01,I1,1,1.00,Nor",
-    header.trim(),
-  )
-
-  expect_refused(input, cut_short)
-}
-
-test "several columns may have only spaces for a name, and quoted cells are read" with scenarios {
-  input = "{header.trim()}, , ,note\r\n"
-    + "North,Leeds,\"Hinges, brass\",2026-12-02,INV-2,3,12.5, , ,\"6\"\" wide, \"\"rush\"\"\"\r\n"
-    + "North,Leeds,Bolts,2026-12-01,INV-1,1200,12000, ,x,\r\n\r\n"
-  stdout = """
-    SALES REPORT FOR 2026-12                                          Page 1
-
-    Region / Branch / Product / Sale                Quantity          Amount
-    ------------------------------------------------------------------------
-    Region: North
-      Branch: Leeds
-        Product: Bolts
-          2026-12-01  INV-1                            1,200       12,000.00
-        Total for Bolts                                1,200       12,000.00
-        Product: Hinges, brass
-          2026-12-02  INV-2                                3           12.50
-        Total for Hinges, brass                            3           12.50
-      Total for Leeds                                  1,203       12,012.50
-    Total for North                                    1,203       12,012.50
-
-    GRAND TOTAL                                        1,203       12,012.50
-    ------------------------------------------------------------------------
-    END OF REPORT
-
-    """
-  with_tool(() => {
-    ran = run_command("--month 2026-12 --expect-sales 2 --expect-amount 12012.5", input: input)
-    expect ran.exit_code == 0 and ran.stdout == stdout
-  })
-}
-
-test "a space doesn't hide a column's repeated name" with scenarios {
-  ending = each(",note, note\nN,L,B,2026-12-01,I1,1,1.00,a,b\n", ", amount\n")
-  expect_refused(header.trim() + ending, "two columns have the same name, on line 1")
-}
-
-test "an amount of 12.000 is refused, since it may mean twelve thousand" with scenarios {
-  input = "{header}N,L,B,2026-12-01,I1,1,5.00\nN,L,B,2026-12-01,I2,1,12.000\n"
-  expect_refused(input, "amount: must be a number with at most 2 decimal places, on line 3")
-}
-
-test "an expected amount of 1.000 is a wrong option" with scenarios {
-  input = "{header}N,L,B,2026-12-01,I1,1,1.00\n"
-  with_tool(() => {
-    ran = run_command("--month 2026-12 --expect-amount 1.000", input: input)
-    expect ran.exit_code == 2 and ran.stdout == "" and ran.stderr.contains("--expect-amount")
   })
 }
 
