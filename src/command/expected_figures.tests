@@ -43,6 +43,7 @@ test "every figure that's given has to agree exactly" with scenarios {
     ("--expect-amount 1234.44", "amount: expected 1,234.44, but found 1,234.45"),
     ("--expect-amount 1234.46", "amount: expected 1,234.46, but found 1,234.45"),
     ("--expect-amount -1234.45", "amount: expected -1,234.45, but found 1,234.45"),
+    ("--expect-sales 2 --expect-amount 1234.46", "amount: expected 1,234.46, but found 1,234.45"),
     ("--expect-sales 3 --expect-sales 2", "sales: expected 3, but found 2"),
     ("--expect-amount 0 --expect-amount 1234.45", "amount: expected 0.00, but found 1,234.45"),
   )

@@ -15,6 +15,7 @@ test "options that don't go together are refused before anything is read" with s
   (options, message) = each(
     ("--branch Leeds", "--branch needs --region"),
     ("--region North --region South", "--region can only be given once"),
+    ("--region North --region=South", "--region can only be given once"),
     ("--region=North --region North", "--region can only be given once"),
     ("--region North --branch Leeds --branch York", "--branch can only be given once"),
     ("--summary --region North", "--summary can't be used with --region or --branch"),

@@ -144,3 +144,44 @@ test "a summary is widened for its own figures, and the messages are about the r
     }
   })
 }
+
+test "a quantity that's only too wide where it's carried forward widens a summary" with scenarios {
+  rows = """
+    North,Bradford,Bolts,2026-12-01,INV-1,6000000,1.00
+    North,Durham,Bolts,2026-12-01,INV-2,4000000,1.00
+    North,Hull,Bolts,2026-12-01,INV-3,1,1.00
+    North,Leeds,Bolts,2026-12-01,INV-4,2,1.00
+    North,York,Bolts,2026-12-01,INV-5,-500000,1.00
+
+    """
+  stdout = """
+    SALES SUMMARY FOR 2026-12                                          Page 1
+
+    Region / Branch                         Pages    Quantity          Amount
+    -------------------------------------------------------------------------
+    Region: North
+      Bradford                                  1   6,000,000            1.00
+      Durham                                  2-3   4,000,000            1.00
+      Hull                                    4-5           1            1.00
+      Leeds                                   6-7           2            1.00
+    -------------------------------------------------------------------------
+    Carried forward                                10,000,003            4.00
+    \u{c}SALES SUMMARY FOR 2026-12                                          Page 2
+
+    Region / Branch                         Pages    Quantity          Amount
+    -------------------------------------------------------------------------
+    Brought forward                                10,000,003            4.00
+    Region (continued): North
+      York                                    8-9    -500,000            1.00
+    Total for North                           1-9   9,500,003            5.00
+
+    GRAND TOTAL                              1-10   9,500,003            5.00
+    -------------------------------------------------------------------------
+    END OF SUMMARY
+
+    """
+  with_tool(() => {
+    ran = run_command("--month 2026-12 --page-length 12 --summary", input: header + rows)
+    expect ran.exit_code == 0 and ran.stdout == stdout
+  })
+}
