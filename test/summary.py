@@ -1,29 +1,17 @@
 #!/usr/bin/env python3
 """Compares the built program's summaries with a plain model, which reads the report's own text."""
-import csv
-import io
-import os
 import random
-import subprocess
 import sys
 from collections import Counter
 from decimal import Decimal
 
+from program import run
+
 COUNT = int(sys.argv[1]) if len(sys.argv) > 1 else 30_000
-HEADER = "region,branch,product,date,invoice,quantity,amount"
 
 # Some look like each other or like other lines, and some are at the edge of the label's column.
 NAMES = ["a", "A", "Region: a", "1  2.00"]
 NAMES += ["é" * 22, "é" * 23, "🙂" * 30, "x" * 31, "x" * 21 + " y"]
-
-
-def run(rows, page_length, *options):
-    text = io.StringIO()
-    csv.writer(text).writerows([HEADER.split(","), *rows])
-    command = [os.environ["PROGRAM"], "--month", "2026-12", "--page-length", str(page_length)]
-    ran = subprocess.run([*command, *options], input=text.getvalue().encode(), capture_output=True)
-    assert ran.returncode == 0, ran.stderr
-    return ran.stdout.decode(), ran.stderr.decode()
 
 
 def read_report(report):
@@ -98,14 +86,14 @@ def model(report, page_length):
 
 
 def check(rows, page_length):
-    report, messages = run(rows, page_length)
+    report, messages = run(rows, "--page-length", page_length)
     expected = model(report, page_length)
     notice = f"summary pages: {expected.count(chr(12)) + 1}\n"
-    assert run(rows, page_length, "--summary") == (expected, notice + messages)
+    assert run(rows, "--page-length", page_length, "--summary") == (expected, notice + messages)
     return expected
 
 
-def random_month(draw):
+def random_rows(draw):
     regions, branches = (draw.sample(NAMES, draw.randint(1, most)) for most in (4, len(NAMES)))
     max_quantity = draw.choice([10, 10**6, 2**63 - 1])
     max_cents = draw.choice([100, 10**10, 2**63 - 1])
@@ -124,7 +112,7 @@ def random_month(draw):
 seen = Counter()
 for seed in range(80):
     draw = random.Random(seed)
-    summary = check(random_month(draw), draw.randint(12, 20))
+    summary = check(random_rows(draw), draw.randint(12, 20))
     seen.update(mark for mark in ["(continued)", "-" * 73, "\n" + " " * 33] if mark in summary)
 assert len(seen) == 3 and min(seen.values()) >= 10, seen
 

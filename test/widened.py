@@ -1,10 +1,6 @@
 #!/usr/bin/env python3
 """Checks that a widened report is exactly what the old printer gives if its columns are as wide."""
-import csv
-import io
-import os
 import random
-import subprocess
 import sys
 from decimal import Decimal
 from pathlib import Path
@@ -14,9 +10,8 @@ sys.dont_write_bytecode = True
 sys.path.insert(0, str(Path(__file__).resolve().parent.parent / "legacy"))
 
 import sales_report
+from program import MONTH, run
 from sales_report import AMOUNT_WIDTH, PAGE_WIDTH, QUANTITY_WIDTH, Sale, print_report
-
-MONTH = "2026-12"
 
 # Names are made of these. Some are long, and some look like asterisks, figures or other lines.
 WORDS = ["a", "É", "🙂", "-", "*" * 9, "1  2.00", "Region: x", "Total for", 'a,"b"', "x" * 30]
@@ -41,17 +36,6 @@ def draw_sales(draw):
     ]
 
 
-def run_command(sales, page_length):
-    text = io.StringIO()
-    writer = csv.writer(text)
-    writer.writerow(["region", "branch", "product", "date", "invoice", "quantity", "amount"])
-    writer.writerows([*sale[:-1], Decimal(sale.cents).scaleb(-2)] for sale in sales)
-    command = [os.environ["PROGRAM"], "--month", MONTH, "--page-length", str(page_length)]
-    ran = subprocess.run(command, input=text.getvalue().encode(), capture_output=True)
-    assert ran.returncode == 0, ran.stderr
-    return ran.stdout.decode()
-
-
 def print_with_room(sales, page_length):
     """Has the old printer print twice: to see what it puts in each column, and with room for it."""
     with patch.object(sales_report, "_column", wraps=sales_report._column) as column:
@@ -70,7 +54,8 @@ widened = 0
 for seed in range(100):
     draw = random.Random(seed)
     sales, page_length = draw_sales(draw), draw.randint(12, 30)
-    report = run_command(sales, page_length)
+    rows = [[*sale[:-1], Decimal(sale.cents).scaleb(-2)] for sale in sales]
+    report, _ = run(rows, "--page-length", page_length)
     assert report == print_with_room(sales, page_length), f"the report for seed {seed} differs"
     widened += report != print_report(MONTH, sales, page_length)
 assert widened >= 50, f"only {widened} reports were widened"
