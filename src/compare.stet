@@ -1,6 +1,6 @@
 // Compares a new report with the old printer's. Of the new layout, it only knows the columns'
 // widths.
-import ./layout { Columns }
+import ./columns { Columns }
 
 // These describe the old printer, so they aren't taken from the layout that they judge.
 pub const old_columns = Columns { quantity: 9, amount: 14 }

@@ -1,7 +1,8 @@
 // Reads the totals of the regions and branches off a report's pages, and notes where each group is.
 part proofs/contents
 
-import ./outline { Figures, Group, Row }
+import ./figures { Figures }
+import ./outline { Group, Row }
 import ./paging { Page, entries_on }
 import ./reading { Entry, entries, open_below }
 import ./sales { Name }

@@ -1,6 +1,5 @@
 // Compares the sales that were read with figures from the ledger, to catch an export that's short.
-import ./layout { amount_text }
-import ./outline { Figures }
+import ./figures { Figures, amount_text }
 import ./sales { Sale, WrittenAmount }
 
 pub type SaleCount = Int where it >= 0

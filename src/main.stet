@@ -124,7 +124,7 @@ fn log_checks(written: Report, sale_count: Int) {
     Log.line("the report is identical to the old printer's")
   } else {
     Log.line("figures too wide for the old printer: {written.restored_figures}")
-    width = written.columns.page_width()
+    width = written.layout.page_width()
     Log.line("the pages were widened to {width} characters, and otherwise match")
   }
 }

@@ -1,6 +1,7 @@
 // The report's headings, sales and nested subtotals, before they're divided into pages.
 part proofs/outline
 
+import ./figures { Figures }
 import ./reading {
   Entry, all_right, ends_with_totals, entries, is_subtotal, has_sales, is_right, is_total, is_under,
   open_below, sales_in, total_count, totals_each_once,
@@ -19,18 +20,6 @@ const product_depth = levels - 1
 type Depth = Int where 0 <= it <= levels
 
 pub data Group { level: Level, name: Name }
-
-// These are wide enough that no list of sales can overflow them.
-pub data Figures { quantity: i128 = 0, cents: i128 = 0 }
-
-pub fn Figures.of_sale(sale: Sale) -> Figures {
-  Figures { quantity: sale.quantity, cents: sale.amount.units }
-}
-
-pub fn Figures.add(edit self, sale: Sale) {
-  @quantity += sale.quantity
-  @cents += sale.amount.units
-}
 
 // One printed line of a page's body.
 pub type Row =

@@ -1,9 +1,9 @@
 // Decides where each page breaks, and what it carries forward.
 part proofs/paging
 
+import ./figures { Figures }
 import ./outline {
-  Block, Figures, Group, Level, Row, entries_in, has_figures, is_chained, left_open,
-  max_block_lines,
+  Block, Group, Level, Row, entries_in, has_figures, is_chained, left_open, max_block_lines,
 }
 import ./reading { Entry, ends_with_totals, entries, is_subtotal, open_below }
 

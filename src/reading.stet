@@ -1,6 +1,7 @@
 // What rows mean to someone who reads them from the top. Only claims use this, and it shares no
 // code with what it judges.
-import ./outline { Figures, Group, Level, Row }
+import ./figures { Figures }
+import ./outline { Group, Level, Row }
 import ./sales { Sale }
 
 // A row, and the groups whose headings are above it and whose subtotals aren't, outermost first.

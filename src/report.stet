@@ -2,12 +2,13 @@
 part proofs/report
 
 import time
+import ./columns { Columns }
 import ./compare
-import ./layout { Columns, printed_pages }
 import ./legacy { Legacy }
 import ./outline { Level }
 import ./paging { Page, PageLength, entries_on }
 import ./reading { all_right, ends_with_totals, sales_in, totals_each_once }
+import ./report_layout { ReportLayout, printed_pages }
 import ./sales { Sale, in_report_order }
 
 // Only `write` makes one, so it has passed the comparison and the extraction.
@@ -15,7 +16,7 @@ pub type Report {
   pub readonly month: time.YearMonth,
   pub readonly page_length: PageLength,
   pub readonly pages: List<Page>,
-  pub readonly columns: Columns,
+  pub readonly layout: ReportLayout,
   pub readonly text: Text,
   pub readonly restored_figures: Int,  // How many the old printer shows as asterisks.
 }
@@ -82,7 +83,7 @@ pub fn write(month: time.YearMonth, sales: [Sale], page_length: PageLength) -> R
     any paging.paginate(_, length) returned pages {
       length == page_length
         and account_for(pages, sales)
-        and result.text == layout.render(:report, month, pages, Columns.fitting(pages))
+        and result.text == report_layout.render(:report, month, pages, ReportLayout.fitting(pages))
     }
   }
 
@@ -92,8 +93,8 @@ pub fn write(month: time.YearMonth, sales: [Sale], page_length: PageLength) -> R
       and result.page_length == page_length
       and (paging.paginate(_, _) returned result.pages)
       and account_for(result.pages, sales)
-      and result.columns == Columns.fitting(result.pages)
-      and result.text == layout.render(:report, month, result.pages, result.columns)
+      and result.layout == ReportLayout.fitting(result.pages)
+      and result.text == report_layout.render(:report, month, result.pages, result.layout)
   }
 
   // The extractor read this very text, and found each sale once and nothing else.
@@ -104,7 +105,7 @@ pub fn write(month: time.YearMonth, sales: [Sale], page_length: PageLength) -> R
   // If the figures on those pages fit their columns, it says that none was restored.
   claim if succeeds {
     every paging.paginate(_, _) returned pages {
-      if layout.figures_fit(pages) { result.restored_figures == 0 }
+      if report_layout.figures_fit(pages) { result.restored_figures == 0 }
     }
   }
 
@@ -126,16 +127,16 @@ pub fn write(month: time.YearMonth, sales: [Sale], page_length: PageLength) -> R
   ordered = in_report_order(sales)
   pages = paging.paginate(outline.blocks(ordered), page_length)
   proof reading.order_is_ignored(entries_on(pages), ordered, sales)
-  columns = Columns.fitting(pages)
-  text = layout.render(:report, month, pages, columns)
-  proof text_keeps_the_rules(printed_pages(text), :report, pages, columns, page_length)
+  layout = ReportLayout.fitting(pages)
+  text = report_layout.render(:report, month, pages, layout)
+  proof text_keeps_the_rules(printed_pages(text), :report, pages, layout.columns, page_length)
 
   // The old printer gets the sales unsorted, so that their order is checked too.
   restored_figures =
-    compare.restored_figures(text, Legacy.print_report(month, sales, page_length), columns)
+    compare.restored_figures(text, Legacy.print_report(month, sales, page_length), layout.columns)
   if Legacy.extract(text) != ordered { fail NotRecovered {} }
 
-  Report { month, page_length, pages, columns, text, restored_figures }
+  Report { month, page_length, pages, layout, text, restored_figures }
 }
 
 // Returns the report of one region's or branch's sales, under a title that says that they aren't
@@ -146,7 +147,7 @@ pub fn Report.as_excerpt(self, level: Level) -> Text {
   spec shown = paging.up_to_total(@pages, level)
   claim printed_pages(result).size == shown.size and every at, page in shown {
     lines = printed_pages(result)[at]
-    layout.shows_page(lines, :excerpt, page, at == 0, at + 1 == shown.size, @columns)
+    report_layout.shows_page(lines, :excerpt, page, at == 0, at + 1 == shown.size, @layout.columns)
   }
 
   // No page is longer than the paper, and none strands a heading.
@@ -160,9 +161,9 @@ pub fn Report.as_excerpt(self, level: Level) -> Text {
   }
 
   kept = paging.up_to_total(@pages, level)
-  text = layout.render(:excerpt, @month, kept, @columns)
+  text = report_layout.render(:excerpt, @month, kept, @layout)
 
   // The reasons are the same as for the report, since a title changes no other line.
-  proof text_keeps_the_rules(printed_pages(text), :excerpt, kept, @columns, @page_length)
+  proof text_keeps_the_rules(printed_pages(text), :excerpt, kept, @layout.columns, @page_length)
   text
 }

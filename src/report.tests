@@ -4,7 +4,7 @@ import ./samples { Sample, ShortPage, december, from_csv }
 test "valid sales always pass both checks" (drawn: List<Sample>, page_length: ShortPage) {
   expect write(december, samples.small(drawn), page_length).restored_figures == 0
   written = write(december, samples.of_any_size(drawn), page_length)
-  expect (written.restored_figures > 0) == (written.columns.page_width() > 72)
+  expect (written.restored_figures > 0) == (written.layout.page_width() > 72)
 }
 
 test "any name survives the trip" (sale: Sale) {

@@ -2,10 +2,10 @@
 part proofs/summary
 
 import ./contents { has_right_pages, sums_in, sums_of }
-import ./layout { printed_pages }
+import ./report_layout { printed_pages }
 import ./paging { entries_on }
 import ./report { Report, carries_to }
-import ./summary_layout { Columns }
+import ./summary_layout { SummaryLayout }
 import ./summary_paging { Page, totals_on }
 
 pub data Summary { text: Text, page_count: Int }
@@ -24,7 +24,7 @@ pub fn write(written: Report) -> Summary {
   claim any summary_paging.paginate(_, _) returned pages {
     sums_of(totals_on(pages)) == sums_in(entries_on(written.pages))
       and (every total in totals_on(pages) { has_right_pages(total, written.pages) })
-      and summary_layout.shows_pages(result.text, pages, Columns.fitting(pages))
+      and summary_layout.shows_pages(result.text, pages, SummaryLayout.fitting(pages))
   }
 
   claim result.page_count == printed_pages(result.text).size
@@ -40,8 +40,8 @@ pub fn write(written: Report) -> Summary {
   }
 
   pages = summary_paging.paginate(contents.totals(written.pages), written.page_length)
-  columns = Columns.fitting(pages)
-  text = summary_layout.render(written.month, pages, columns)
-  proof text_keeps_the_rules(printed_pages(text), pages, columns, written.page_length)
+  layout = SummaryLayout.fitting(pages)
+  text = summary_layout.render(written.month, pages, layout)
+  proof text_keeps_the_rules(printed_pages(text), pages, layout, written.page_length)
   Summary { text, page_count: pages.size }
 }

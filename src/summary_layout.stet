@@ -1,15 +1,16 @@
 // Turns a summary's pages into text, in the report's frame. Widths count code points.
 import time
+import ./columns { Columns, cells, gutter, usual_columns }
 import ./contents { Total }
-import ./layout { Kind, amount_text, form_feed, gutter, printed_pages, quantity_text }
-import ./outline { Figures }
+import ./figures { Figures, amount_text, quantity_text }
+import ./report_layout { Kind, form_feed, is_title, page_text, printed_pages }
 import ./sales { is_one_line, name_is_one_line }
 import ./summary_paging { Page, Row, branch_indent, fits_label, is_long, label_width }
 
 // The widths of the three columns after the label.
-pub data Columns { pages: Int, figures: layout.Columns }
+pub data SummaryLayout { pages_width: Int, columns: Columns }
 
-const usual_columns = Columns { pages: 11, figures: layout.usual_columns }
+const usual_layout = SummaryLayout { pages_width: 11, columns: usual_columns }
 
 spec fn written_pages(total: Total) -> [u8] {
   (first, last) = (signed_decimal(total.first_page), signed_decimal(total.last_page))
@@ -17,8 +18,8 @@ spec fn written_pages(total: Total) -> [u8] {
 }
 
 // The three columns after a label.
-pub spec fn cells(pages: [u8], figures: Figures, columns: Columns) -> [u8] {
-  "  " + pages.pad_start(columns.pages, ' ') + layout.cells(figures, columns.figures)
+pub spec fn total_cells(pages: [u8], figures: Figures, layout: SummaryLayout) -> [u8] {
+  "  " + pages.pad_start(layout.pages_width, ' ') + cells(figures, layout.columns)
 }
 
 // How a total's line begins. A branch's name is there in full, unless it has a line of its own.
@@ -29,19 +30,19 @@ spec fn label_start(total: Total) -> [u8] {
   if is_long(branch) { repeated_byte(' ', 32) } else { ("  " + branch.bytes).pad_end(32, ' ') }
 }
 
-pub spec fn shows_row(line: [u8], row: Row, columns: Columns) -> Bool {
+pub spec fn shows_row(line: [u8], row: Row, layout: SummaryLayout) -> Bool {
   match row {
     :heading(region) => line == "Region: " + region.bytes
     :repeated_heading(region) => line == "Region (continued): " + region.bytes
     :long_name(branch) => line == "  " + branch.bytes
     :total(total) => line.starts_with(label_start(total))
-      and line.ends_with(cells(written_pages(total), total.figures, columns))
+      and line.ends_with(total_cells(written_pages(total), total.figures, layout))
     :gap => line.is_empty()
   }
 }
 
-pub spec fn forward_line(label: [u8], figures: Figures, columns: Columns) -> [u8] {
-  label + repeated_byte(' ', 17) + cells("", figures, columns)
+pub spec fn forward_line(label: [u8], figures: Figures, layout: SummaryLayout) -> [u8] {
+  label + repeated_byte(' ', 17) + total_cells("", figures, layout)
 }
 
 // Whether the lines are a header of four, any brought-forward line, the rows and a footer of two.
@@ -50,24 +51,24 @@ pub spec fn shows_page(
   page: Page,
   is_first: Bool,
   is_last: Bool,
-  columns: Columns,
+  layout: SummaryLayout,
 ) -> Bool {
   top = 4 + Int(not is_first)
   lines.size == top + page.rows.size + 2
-    and layout.is_title(lines[0], :summary)
-    and (is_first or lines[4] == forward_line("Brought forward", page.brought_forward, columns))
-    and (every at, row in page.rows { shows_row(lines[top + at], row, columns) })
+    and is_title(lines[0], :summary)
+    and (is_first or lines[4] == forward_line("Brought forward", page.brought_forward, layout))
+    and (every at, row in page.rows { shows_row(lines[top + at], row, layout) })
     and if is_last {
       lines[lines.size - 1] == "END OF SUMMARY"
     } else {
-      lines[lines.size - 1] == forward_line("Carried forward", page.carried_forward, columns)
+      lines[lines.size - 1] == forward_line("Carried forward", page.carried_forward, layout)
     }
 }
 
 // Whether the text, split at its form feeds and line feeds, is these pages and nothing more.
-pub spec fn shows_pages(text: [u8], pages: [Page], columns: Columns) -> Bool {
+pub spec fn shows_pages(text: [u8], pages: [Page], layout: SummaryLayout) -> Bool {
   printed_pages(text).size == pages.size and every at, page in pages {
-    shows_page(printed_pages(text)[at], page, at == 0, at + 1 == pages.size, columns)
+    shows_page(printed_pages(text)[at], page, at == 0, at + 1 == pages.size, layout)
   }
 }
 
@@ -79,34 +80,34 @@ fn pages_text(total: Total) -> Text {
 }
 
 // Returns the usual columns, widened for any entry that wouldn't fit.
-pub fn Columns.fitting(pages: [Page]) -> Columns {
-  var columns = usual_columns
+pub fn SummaryLayout.fitting(pages: [Page]) -> SummaryLayout {
+  var layout = usual_layout
   for page in pages {
-    columns.figures.widen_for(page.carried_forward)
+    layout.columns.widen_for(page.carried_forward)
     for row in page.rows {
       if row is :total(total) {
-        columns.pages = max(columns.pages, pages_text(total).size)
-        columns.figures.widen_for(total.figures)
+        layout.pages_width = max(layout.pages_width, pages_text(total).size)
+        layout.columns.widen_for(total.figures)
       }
     }
   }
 
-  columns
+  layout
 }
 
-fn Columns.page_width(self) -> Int {
-  label_width + @pages + @figures.quantity + @figures.amount + 3 * gutter.size
+fn SummaryLayout.page_width(self) -> Int {
+  label_width + @pages_width + @columns.quantity + @columns.amount + 3 * gutter.size
 }
 
-fn Columns.line(self, label: Str, pages: Str, quantity: Str, amount: Str) -> Text {
+fn SummaryLayout.line(self, label: Str, pages: Str, quantity: Str, amount: Str) -> Text {
   claim result
     == label.bytes.pad_end(32, ' ')
       + "  "
-      + pages.bytes.pad_start(@pages, ' ')
+      + pages.bytes.pad_start(@pages_width, ' ')
       + "  "
-      + quantity.bytes.pad_start(@figures.quantity, ' ')
+      + quantity.bytes.pad_start(@columns.quantity, ' ')
       + "  "
-      + amount.bytes.pad_start(@figures.amount, ' ')
+      + amount.bytes.pad_start(@columns.amount, ' ')
   claim if is_one_line(label)
       and is_one_line(pages)
       and is_one_line(quantity)
@@ -116,14 +117,14 @@ fn Columns.line(self, label: Str, pages: Str, quantity: Str, amount: Str) -> Tex
 
   [
     label.pad_end(label_width),
-    pages.pad_start(@pages),
-    quantity.pad_start(@figures.quantity),
-    amount.pad_start(@figures.amount),
+    pages.pad_start(@pages_width),
+    quantity.pad_start(@columns.quantity),
+    amount.pad_start(@columns.amount),
   ].join(gutter)
 }
 
-fn Columns.figures_line(self, label: Str, pages: Str, figures: Figures) -> Text {
-  claim result == label.bytes.pad_end(32, ' ') + cells(pages, figures, self)
+fn SummaryLayout.figures_line(self, label: Str, pages: Str, figures: Figures) -> Text {
+  claim result == label.bytes.pad_end(32, ' ') + total_cells(pages, figures, self)
   claim if is_one_line(label) and is_one_line(pages) { is_one_line(result) }
 
   @line(label, pages, quantity_text(figures), amount_text(figures))
@@ -143,7 +144,7 @@ fn total_label(total: Total) -> Text {
   start + region.first_chars(label_width - start.size)
 }
 
-fn Columns.row_line(self, row: Row) -> Text {
+fn SummaryLayout.row_line(self, row: Row) -> Text {
   claim shows_row(result, row, self)
   claim is_one_line(result)
 
@@ -160,7 +161,7 @@ fn Columns.row_line(self, row: Row) -> Text {
   }
 }
 
-fn Columns.page_lines(
+fn SummaryLayout.page_lines(
   self,
   month: time.YearMonth,
   page: Page,
@@ -195,10 +196,10 @@ fn Columns.page_lines(
   lines
 }
 
-pub fn render(month: time.YearMonth, pages: [Page], columns: Columns) -> Text {
+pub fn render(month: time.YearMonth, pages: [Page], layout: SummaryLayout) -> Text {
   require pages.size > 0
 
-  claim shows_pages(result, pages, columns)
+  claim shows_pages(result, pages, layout)
 
   var text = ""
   for at, page in pages {
@@ -211,14 +212,14 @@ pub fn render(month: time.YearMonth, pages: [Page], columns: Columns) -> Text {
           pages[done],
           done == 0,
           done + 1 == pages.size,
-          columns,
+          layout,
         )
       }
     }
 
-    lines = columns.page_lines(month, page, at + 1, is_last: at + 1 == pages.size)
+    lines = layout.page_lines(month, page, at + 1, is_last: at + 1 == pages.size)
     if at > 0 { text.add(form_feed) }
-    text.add(layout.page_text(lines))
+    text.add(page_text(lines))
   }
 
   text

@@ -2,7 +2,7 @@
 part proofs/summary_paging
 
 import ./contents { Total }
-import ./outline { Figures }
+import ./figures { Figures }
 import ./paging { PageLength, room_for_rows }
 import ./sales { Name }
 

@@ -3,14 +3,14 @@ part of report
 // What paging proves of the pages is also true of the lines that show them.
 proof fn text_keeps_the_rules(
   printed: [[[u8]]],
-  kind: layout.Kind,
+  kind: report_layout.Kind,
   pages: [Page],
   columns: Columns,
   page_length: Int,
 ) {
   require printed.size == pages.size
   require every at, page in pages {
-    layout.shows_page(printed[at], kind, page, at == 0, at + 1 == pages.size, columns)
+    report_layout.shows_page(printed[at], kind, page, at == 0, at + 1 == pages.size, columns)
   }
 
   require are_sound(pages, page_length)
@@ -24,6 +24,6 @@ proof fn text_keeps_the_rules(
 }
 
 proof fn figures_are_no_heading(line: [u8], row: outline.Row, columns: Columns) {
-  require layout.shows_row(line, row, columns), outline.has_figures(row)
+  require report_layout.shows_row(line, row, columns), outline.has_figures(row)
   claim is_sale_or_total(line)
 }

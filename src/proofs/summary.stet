@@ -4,12 +4,12 @@ part of summary
 proof fn text_keeps_the_rules(
   printed: [[[u8]]],
   pages: [Page],
-  columns: Columns,
+  layout: SummaryLayout,
   page_length: Int,
 ) {
   require printed.size == pages.size
   require every at, page in pages {
-    summary_layout.shows_page(printed[at], page, at == 0, at + 1 == pages.size, columns)
+    summary_layout.shows_page(printed[at], page, at == 0, at + 1 == pages.size, layout)
   }
 
   require every at, page in pages {
@@ -20,13 +20,13 @@ proof fn text_keeps_the_rules(
 
   claim every lines in printed { lines.size <= page_length }
   claim every at, lines in printed { ends_below_its_headings(lines) } by {
-    total_is_no_heading(lines[lines.size - 3], pages[at].rows[pages[at].rows.size - 1], columns)
+    total_is_no_heading(lines[lines.size - 3], pages[at].rows[pages[at].rows.size - 1], layout)
   }
 
   claim every at in 1..printed.size { carries_to(printed[at - 1], printed[at]) }
 }
 
-proof fn total_is_no_heading(line: [u8], row: summary_paging.Row, columns: Columns) {
-  require summary_layout.shows_row(line, row, columns), row is :total(_)
+proof fn total_is_no_heading(line: [u8], row: summary_paging.Row, layout: SummaryLayout) {
+  require summary_layout.shows_row(line, row, layout), row is :total(_)
   claim is_total(line)
 }

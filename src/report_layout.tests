@@ -9,7 +9,7 @@ fn pages_of(sales: [Sale], page_length: PageLength = 60) -> List<Page> {
 
 fn text_of(sales: [Sale], page_length: PageLength = 60) -> Text {
   pages = pages_of(sales, page_length)
-  render(:report, december, pages, Columns.fitting(pages))
+  render(:report, december, pages, ReportLayout.fitting(pages))
 }
 
 test "figures that fit give the old output, byte for byte" (
@@ -57,11 +57,11 @@ test "only the column that overflows is widened" {
     ("1,1000000000", Columns { quantity: 9, amount: 16 }),
     ("1,-100000000", Columns { quantity: 9, amount: 15 }),
   )
-  expect Columns.fitting(pages_of(from_csv("N,B,P,2026-12-01,A,{figures}"))) == columns
+  expect ReportLayout.fitting(pages_of(from_csv("N,B,P,2026-12-01,A,{figures}"))).columns == columns
 }
 
 test "a running total widens its column only if a page break prints it" {
   sales = from_csv("N,B,P,2026-12-01,A,1,-60000000\n".repeat(2) + "N,B,P,2026-12-02,A,1,60000000")
-  expect Columns.fitting(pages_of(sales, 60)) == usual_columns
-  expect Columns.fitting(pages_of(sales, 12)).amount == 15
+  expect ReportLayout.fitting(pages_of(sales, 60)).columns == usual_columns
+  expect ReportLayout.fitting(pages_of(sales, 12)).columns.amount == 15
 }

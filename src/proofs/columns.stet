@@ -1,4 +1,4 @@
-part of layout
+part of columns
 
 proof fn digit_limits(n: Int) {
   require n >= 0
@@ -29,15 +29,4 @@ proof fn fits_by_width(figures: Figures) {
   digit_limits(quantity.abs())
   width_with_commas(cents.abs() / 100)  // The whole units are written as a quantity is.
   digit_limits(cents.abs() / 100)
-}
-
-proof fn adds_line(text: [u8], line: [u8], lines: [[u8]]) {
-  require text.parts('\n') == lines + [""], is_one_line(line)
-  claim (text + line + "\n").parts('\n') == lines + [line, ""]
-
-  if text.size > 0 {
-    spec above = text[..text.size - 1]
-    prove text == above + "\n"
-    parts_join(above, '\n', line + "\n")  // The lines above the last line feed are unchanged.
-  }
 }

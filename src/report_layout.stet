@@ -1,13 +1,14 @@
-// Turns pages into text. Widths count code points, as the old printer's do.
-part proofs/layout
+// Turns a report's pages into text. Widths count code points, as the old printer's do.
+part proofs/report_layout
 
 import time
-import ./outline { Figures, Group, Row }
+import ./columns { Columns, cells, fits, gutter, usual_columns }
+import ./figures { Figures, amount_text, quantity_text, written_amount }
+import ./outline { Group, Row }
 import ./paging { Page, footer_lines, header_lines }
 import ./sales { is_one_line, name_is_one_line }
 
 const label_width = 45
-pub const gutter = "  "
 pub const form_feed = "\u{c}"
 
 // What a text calls itself, in each page's title and in its last line. The extractor only reads one
@@ -47,15 +48,7 @@ pub fn Kind.last_line(self) -> Text {
   "END OF {@word}"
 }
 
-// The widths of the two columns of figures.
-pub data Columns { quantity: Int, amount: Int }
-
-pub const usual_columns = Columns { quantity: 9, amount: 14 }
-
-// The figures that fit the old printer's columns.
-spec fn fits(figures: Figures) -> Bool {
-  -999_999 <= figures.quantity <= 9_999_999 and -99_999_999_99 <= figures.cents <= 999_999_999_99
-}
+pub data ReportLayout { columns: Columns }
 
 spec fn row_fits(row: Row) -> Bool {
   match row {
@@ -69,14 +62,6 @@ spec fn row_fits(row: Row) -> Bool {
 pub spec fn figures_fit(pages: [Page]) -> Bool {
   every page in pages {
     fits(page.carried_forward) and every row in page.rows { row_fits(row) }
-  }
-}
-
-spec fn written_amount(cents: Int) -> [u8] {
-  if cents < 0 {
-    "-" + decimal_with_commas(-cents / 100) + "." + zero_padded(-cents % 100, 2)
-  } else {
-    decimal_with_commas(cents / 100) + "." + zero_padded(cents % 100, 2)
   }
 }
 
@@ -111,25 +96,11 @@ spec fn are_narrowest(columns: Columns, pages: [Page]) -> Bool {
   }
 }
 
-pub fn quantity_text(figures: Figures) -> Text {
-  claim result == decimal_with_commas(figures.quantity)
-
-  figures.quantity.text().with_commas()
-}
-
-pub fn amount_text(figures: Figures) -> Text {
-  claim result == written_amount(figures.cents)
-
-  sign = if figures.cents < 0 { "-" } else { "" }
-  cents = figures.cents.abs()
-  "{sign}{(cents / 100).text().with_commas()}.{Int(cents % 100).zero_pad(2)}"
-}
-
 // Returns the usual columns, widened for any figure that wouldn't fit.
-pub fn Columns.fitting(pages: [Page]) -> Columns {
-  claim (result == usual_columns) == figures_fit(pages)
-  claim result.quantity >= usual_columns.quantity and result.amount >= usual_columns.amount
-  claim are_narrowest(result, pages)
+pub fn ReportLayout.fitting(pages: [Page]) -> ReportLayout {
+  claim (result.columns == usual_columns) == figures_fit(pages)
+  claim is_within(usual_columns, result.columns)
+  claim are_narrowest(result.columns, pages)
 
   var columns = usual_columns
   for at, page in pages {
@@ -156,27 +127,11 @@ pub fn Columns.fitting(pages: [Page]) -> Columns {
     }
   }
 
-  columns
+  ReportLayout { columns }
 }
 
-pub fn Columns.widen_for(edit self, figures: Figures) {
-  claim if old self == usual_columns { (self == usual_columns) == fits(figures) }
-  claim @quantity == max(old @quantity, decimal_with_commas(figures.quantity).size)
-  claim @amount == max(old @amount, written_amount(figures.cents).size)
-
-  proof fits_by_width(figures)
-  @quantity = max(@quantity, quantity_text(figures).size)
-  @amount = max(@amount, amount_text(figures).size)
-}
-
-pub fn Columns.page_width(self) -> Int { label_width + @quantity + @amount + 2 * gutter.size }
-
-// The two columns of a line that shows these figures.
-pub spec fn cells(figures: Figures, columns: Columns) -> [u8] {
-  "  "
-    + decimal_with_commas(figures.quantity).pad_start(columns.quantity, ' ')
-    + "  "
-    + written_amount(figures.cents).pad_start(columns.amount, ' ')
+pub fn ReportLayout.page_width(self) -> Int {
+  label_width + @columns.quantity + @columns.amount + 2 * gutter.size
 }
 
 spec fn margin(group: Group) -> [u8] { repeated_byte(' ', 2 * Int(group.level)) }
@@ -197,25 +152,27 @@ pub spec fn shows_row(line: [u8], row: Row, columns: Columns) -> Bool {
   }
 }
 
-fn Columns.line(self, label: Str, quantity: Str, amount: Str) -> Text {
+fn ReportLayout.line(self, label: Str, quantity: Str, amount: Str) -> Text {
   claim result
     == label.bytes.pad_end(45, ' ')
       + "  "
-      + quantity.bytes.pad_start(@quantity, ' ')
+      + quantity.bytes.pad_start(@columns.quantity, ' ')
       + "  "
-      + amount.bytes.pad_start(@amount, ' ')
+      + amount.bytes.pad_start(@columns.amount, ' ')
   claim if is_one_line(label) and is_one_line(quantity) and is_one_line(amount) {
     is_one_line(result)
   }
 
-  [label.pad_end(label_width), quantity.pad_start(@quantity), amount.pad_start(@amount)].join(
-    gutter
-  )
+  [
+    label.pad_end(label_width),
+    quantity.pad_start(@columns.quantity),
+    amount.pad_start(@columns.amount),
+  ].join(gutter)
 }
 
-fn Columns.figures_line(self, label: Str, figures: Figures) -> Text {
-  claim result == label.bytes.pad_end(45, ' ') + cells(figures, self)
-  claim result.starts_with(label) and result.ends_with(cells(figures, self))
+fn ReportLayout.figures_line(self, label: Str, figures: Figures) -> Text {
+  claim result == label.bytes.pad_end(45, ' ') + cells(figures, @columns)
+  claim result.starts_with(label) and result.ends_with(cells(figures, @columns))
   claim if is_one_line(label) { is_one_line(result) }
 
   @line(label, quantity_text(figures), amount_text(figures))
@@ -236,8 +193,8 @@ fn subtotal_label(group: Group) -> Text {
   start + group.name.first_chars(label_width - start.size)
 }
 
-fn Columns.row_line(self, row: Row) -> Text {
-  claim shows_row(result, row, self)
+fn ReportLayout.row_line(self, row: Row) -> Text {
+  claim shows_row(result, row, @columns)
   claim is_one_line(result)
 
   if row is :heading(group) | :repeated_heading(group) {
@@ -293,13 +250,13 @@ spec fn lines_on(sheet: [u8]) -> [[u8]] {
   if lines[lines.size - 1].is_empty() { lines[..lines.size - 1] } else { lines }
 }
 
-fn Columns.rule(self) -> Text {
+fn ReportLayout.rule(self) -> Text {
   claim is_one_line(result)
 
   "-".repeat(@page_width())
 }
 
-fn Columns.header(
+fn ReportLayout.header(
   self,
   kind: Kind,
   month: time.YearMonth,
@@ -311,12 +268,12 @@ fn Columns.header(
   [title, "", @line("Region / Branch / Product / Sale", "Quantity", "Amount"), @rule()]
 }
 
-fn Columns.footer(self, kind: Kind, page: Page, is_last: Bool) -> [Text; footer_lines] {
+fn ReportLayout.footer(self, kind: Kind, page: Page, is_last: Bool) -> [Text; footer_lines] {
   if is_last { return [@rule(), kind.last_line()] }
   [@rule(), @figures_line("Carried forward", page.carried_forward)]
 }
 
-fn Columns.page_lines(
+fn ReportLayout.page_lines(
   self,
   kind: Kind,
   month: time.YearMonth,
@@ -324,7 +281,7 @@ fn Columns.page_lines(
   number: Int,
   is_last: Bool,
 ) -> List<Text> {
-  claim shows_page(result, kind, page, number == 1, is_last, self)
+  claim shows_page(result, kind, page, number == 1, is_last, @columns)
   claim every line in result { is_one_line(line) }
 
   var lines = List<Text>()
@@ -356,12 +313,12 @@ pub fn page_text(lines: [Text]) -> Text {
   text
 }
 
-pub fn render(kind: Kind, month: time.YearMonth, pages: [Page], columns: Columns) -> Text {
+pub fn render(kind: Kind, month: time.YearMonth, pages: [Page], layout: ReportLayout) -> Text {
   require pages.size > 0
 
   // Split at its form feeds and line feeds, the text is these pages and nothing more.
   claim printed_pages(result).size == pages.size and every at, page in pages {
-    shows_page(printed_pages(result)[at], kind, page, at == 0, at + 1 == pages.size, columns)
+    shows_page(printed_pages(result)[at], kind, page, at == 0, at + 1 == pages.size, layout.columns)
   }
 
   var text = ""
@@ -376,12 +333,12 @@ pub fn render(kind: Kind, month: time.YearMonth, pages: [Page], columns: Columns
           pages[done],
           done == 0,
           done + 1 == pages.size,
-          columns,
+          layout.columns,
         )
       }
     }
 
-    sheet = page_text(columns.page_lines(kind, month, page, at + 1, is_last: at + 1 == pages.size))
+    sheet = page_text(layout.page_lines(kind, month, page, at + 1, is_last: at + 1 == pages.size))
     if at > 0 { text.add(form_feed) }
     text.add(sheet)
   }

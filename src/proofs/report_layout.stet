@@ -1,0 +1,12 @@
+part of report_layout
+
+proof fn adds_line(text: [u8], line: [u8], lines: [[u8]]) {
+  require text.parts('\n') == lines + [""], is_one_line(line)
+  claim (text + line + "\n").parts('\n') == lines + [line, ""]
+
+  if text.size > 0 {
+    spec above = text[..text.size - 1]
+    prove text == above + "\n"
+    parts_join(above, '\n', line + "\n")  // The lines above the last line feed are unchanged.
+  }
+}
