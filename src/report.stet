@@ -4,11 +4,12 @@ part proofs/report
 import time
 import ./columns { Columns }
 import ./compare
+import ./frame { Kind, carries_to, printed_pages }
 import ./legacy { Legacy }
 import ./outline { Level }
 import ./paging { Page, PageLength, entries_on }
 import ./reading { all_right, ends_with_totals, sales_in, totals_each_once }
-import ./report_layout { ReportLayout, printed_pages }
+import ./report_layout { ReportLayout }
 import ./sales { Sale, in_report_order }
 
 // Only `write` makes one, so it has passed the comparison and the extraction.
@@ -54,14 +55,6 @@ spec fn is_sale_or_total(line: [u8]) -> Bool {
     or line.starts_with("  Total for ")
     or line.starts_with("Total for ")
     or line.starts_with("GRAND TOTAL")
-}
-
-// Whether a page's last line and the next one's fifth differ only in their first word.
-pub spec fn carries_to(lines: [[u8]], next: [[u8]]) -> Bool {
-  foot = lines.last() else return false
-  foot.starts_with("Carried forward")
-    and next.size > 4
-    and next[4] == "Brought forward" + foot[15..]
 }
 
 pub fn write(month: time.YearMonth, sales: [Sale], page_length: PageLength) -> Report {

@@ -1,52 +1,13 @@
 // Turns a report's pages into text. Widths count code points, as the old printer's do.
-part proofs/report_layout
-
 import time
 import ./columns { Columns, cells, fits, gutter, usual_columns }
 import ./figures { Figures, amount_text, quantity_text, written_amount }
+import ./frame { Kind, form_feed, is_last_line, is_title, page_text, printed_pages }
 import ./outline { Group, Row }
 import ./paging { Page, footer_lines, header_lines }
 import ./sales { is_one_line, name_is_one_line }
 
 const label_width = 45
-pub const form_feed = "\u{c}"
-
-// What a text calls itself, in each page's title and in its last line. The extractor only reads one
-// that calls itself a report.
-pub table Kind | word: Str {
-  report       | "REPORT"
-  excerpt      | "EXCERPT"
-  summary      | "SUMMARY"
-}
-
-pub spec fn is_title(line: [u8], kind: Kind) -> Bool {
-  match kind {
-    :report => line.starts_with("SALES REPORT FOR ")
-    :excerpt => line.starts_with("SALES EXCERPT FOR ")
-    :summary => line.starts_with("SALES SUMMARY FOR ")
-  }
-}
-
-spec fn is_last_line(line: [u8], kind: Kind) -> Bool {
-  match kind {
-    :report => line == "END OF REPORT"
-    :excerpt => line == "END OF EXCERPT"
-    :summary => line == "END OF SUMMARY"
-  }
-}
-
-pub fn Kind.title_line(self, month: time.YearMonth, page_number: Int, page_width: Int) -> Text {
-  claim is_title(result, self) and is_one_line(result)
-
-  title = "SALES {@word} FOR {month}"
-  title + "Page {page_number}".pad_start(page_width - title.size)
-}
-
-pub fn Kind.last_line(self) -> Text {
-  claim is_last_line(result, self) and is_one_line(result)
-
-  "END OF {@word}"
-}
 
 pub data ReportLayout { columns: Columns }
 
@@ -240,16 +201,6 @@ pub spec fn shows_page(
     }
 }
 
-// The lines of each page of a text. A form feed ends a page, and a line feed ends a line.
-pub spec fn printed_pages(text: [u8]) -> [[[u8]]] {
-  text.parts('\u{c}').map(sheet => lines_on(sheet))
-}
-
-spec fn lines_on(sheet: [u8]) -> [[u8]] {
-  lines = sheet.parts('\n')
-  if lines[lines.size - 1].is_empty() { lines[..lines.size - 1] } else { lines }
-}
-
 fn ReportLayout.rule(self) -> Text {
   claim is_one_line(result)
 
@@ -293,24 +244,6 @@ fn ReportLayout.page_lines(
   for row in page.rows { lines.push(@row_line(row)) }
   lines.extend(@footer(kind, page, is_last))
   lines
-}
-
-pub fn page_text(lines: [Text]) -> Text {
-  proved require every line in lines { is_one_line(line) }
-
-  claim lines_on(result) == lines and not result.has('\u{c}')
-
-  var text = ""
-  for at, line in lines {
-    // Each line that's added is one more line of the text, since none holds a line feed.
-    invariant text.bytes.parts('\n') == lines[..at] + [""]
-
-    proof adds_line(text, line, lines[..at])
-    text.add(line)
-    text.push('\n')
-  }
-
-  text
 }
 
 pub fn render(kind: Kind, month: time.YearMonth, pages: [Page], layout: ReportLayout) -> Text {

@@ -2,9 +2,9 @@
 part proofs/summary
 
 import ./contents { has_right_pages, sums_in, sums_of }
-import ./report_layout { printed_pages }
+import ./frame { carries_to, printed_pages }
 import ./paging { entries_on }
-import ./report { Report, carries_to }
+import ./report { Report }
 import ./summary_layout { SummaryLayout }
 import ./summary_paging { Page, totals_on }
 

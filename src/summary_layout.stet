@@ -3,7 +3,7 @@ import time
 import ./columns { Columns, cells, gutter, usual_columns }
 import ./contents { Total }
 import ./figures { Figures, amount_text, quantity_text }
-import ./report_layout { Kind, form_feed, is_title, page_text, printed_pages }
+import ./frame { Kind, form_feed, is_title, page_text, printed_pages }
 import ./sales { is_one_line, name_is_one_line }
 import ./summary_paging { Page, Row, branch_indent, fits_label, is_long, label_width }
 

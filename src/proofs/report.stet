@@ -3,7 +3,7 @@ part of report
 // What paging proves of the pages is also true of the lines that show them.
 proof fn text_keeps_the_rules(
   printed: [[[u8]]],
-  kind: report_layout.Kind,
+  kind: Kind,
   pages: [Page],
   columns: Columns,
   page_length: Int,

@@ -1,4 +1,4 @@
-part of report_layout
+part of frame
 
 proof fn adds_line(text: [u8], line: [u8], lines: [[u8]]) {
   require text.parts('\n') == lines + [""], is_one_line(line)
