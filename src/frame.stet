@@ -2,9 +2,36 @@
 part proofs/frame
 
 import time
+import ./figures { Figures }
 import ./sales { is_one_line }
 
+pub const header_lines = 4  // The title, a blank line, the columns' names and a rule.
+pub const footer_lines = 2  // A rule, and the carried-forward line or the end of the text.
 pub const form_feed = "\u{c}"
+
+pub data Page<Row> { brought_forward: Figures, rows: List<Row>, carried_forward: Figures }
+
+// All that differs between a report's pages and a summary's.
+pub trait Layout {
+  type Row
+
+  spec shows_row(self, line: [u8], row: Self.Row) -> Bool
+
+  // What follows the words "Brought forward" or "Carried forward".
+  spec forward_cells(self, figures: Figures) -> [u8]
+
+  page_width(self) -> Int
+
+  column_names(self) -> Text
+    claim is_one_line(result)
+
+  row_line(self, row: Self.Row) -> Text
+    claim @shows_row(result, row) and is_one_line(result)
+
+  forward_line(self, label: Str, figures: Figures) -> Text
+    proved require label == "Brought forward" or label == "Carried forward"
+    claim result == label.bytes + @forward_cells(figures) and is_one_line(result)
+}
 
 // What a text calls itself, in each page's title and in its last line. The extractor only reads one
 // that calls itself a report.
@@ -14,7 +41,7 @@ pub table Kind | word: Str {
   summary      | "SUMMARY"
 }
 
-pub spec fn is_title(line: [u8], kind: Kind) -> Bool {
+spec fn is_title(line: [u8], kind: Kind) -> Bool {
   match kind {
     :report => line.starts_with("SALES REPORT FOR ")
     :excerpt => line.starts_with("SALES EXCERPT FOR ")
@@ -22,7 +49,7 @@ pub spec fn is_title(line: [u8], kind: Kind) -> Bool {
   }
 }
 
-pub spec fn is_last_line(line: [u8], kind: Kind) -> Bool {
+spec fn is_last_line(line: [u8], kind: Kind) -> Bool {
   match kind {
     :report => line == "END OF REPORT"
     :excerpt => line == "END OF EXCERPT"
@@ -30,14 +57,14 @@ pub spec fn is_last_line(line: [u8], kind: Kind) -> Bool {
   }
 }
 
-pub fn Kind.title_line(self, month: time.YearMonth, page_number: Int, page_width: Int) -> Text {
+fn Kind.title_line(self, month: time.YearMonth, page_number: Int, page_width: Int) -> Text {
   claim is_title(result, self) and is_one_line(result)
 
   title = "SALES {@word} FOR {month}"
   title + "Page {page_number}".pad_start(page_width - title.size)
 }
 
-pub fn Kind.last_line(self) -> Text {
+fn Kind.last_line(self) -> Text {
   claim is_last_line(result, self) and is_one_line(result)
 
   "END OF {@word}"
@@ -61,7 +88,71 @@ pub spec fn carries_to(lines: [[u8]], next: [[u8]]) -> Bool {
     and next[4] == "Brought forward" + foot[15..]
 }
 
-pub fn page_text(lines: [Text]) -> Text {
+// Whether the lines are a header of four, any brought-forward line, the rows and a footer of two.
+spec fn shows_page<L: Layout>(
+  lines: [[u8]],
+  kind: Kind,
+  page: Page<L.Row>,
+  is_first: Bool,
+  is_last: Bool,
+  layout: L,
+) -> Bool {
+  top = 4 + Int(not is_first)
+  lines.size == top + page.rows.size + 2
+    and is_title(lines[0], kind)
+    and (is_first or lines[4] == "Brought forward" + layout.forward_cells(page.brought_forward))
+    and (every at, row in page.rows { layout.shows_row(lines[top + at], row) })
+    and if is_last {
+      is_last_line(lines[lines.size - 1], kind)
+    } else {
+      lines[lines.size - 1] == "Carried forward" + layout.forward_cells(page.carried_forward)
+    }
+}
+
+// Whether the text, split at its form feeds and line feeds, is these pages and nothing more.
+pub spec fn shows_pages<L: Layout>(
+  text: [u8],
+  kind: Kind,
+  pages: [Page<L.Row>],
+  layout: L,
+) -> Bool {
+  printed_pages(text).size == pages.size and every at, page in pages {
+    shows_page(printed_pages(text)[at], kind, page, at == 0, at + 1 == pages.size, layout)
+  }
+}
+
+fn page_lines<L: Layout>(
+  kind: Kind,
+  month: time.YearMonth,
+  page: Page<L.Row>,
+  number: Int,
+  is_last: Bool,
+  layout: L,
+) -> List<Text> {
+  claim shows_page(result, kind, page, number == 1, is_last, layout)
+  claim every line in result { is_one_line(line) }
+
+  width = layout.page_width()
+  rule = "-".repeat(width)
+  var lines: List<Text> = [kind.title_line(month, number, width), "", layout.column_names(), rule]
+  if number != 1 {
+    lines.push(layout.forward_line("Brought forward", page.brought_forward))
+  }
+
+  for row in page.rows { lines.push(layout.row_line(row)) }
+  lines.push(rule)
+  lines.push(
+    if is_last {
+      kind.last_line()
+    } else {
+      layout.forward_line("Carried forward", page.carried_forward)
+    }
+  )
+
+  lines
+}
+
+fn page_text(lines: [Text]) -> Text {
   proved require every line in lines { is_one_line(line) }
 
   claim lines_on(result) == lines and not result.has('\u{c}')
@@ -74,6 +165,41 @@ pub fn page_text(lines: [Text]) -> Text {
     proof adds_line(text, line, lines[..at])
     text.add(line)
     text.push('\n')
+  }
+
+  text
+}
+
+pub fn render<L: Layout>(
+  kind: Kind,
+  month: time.YearMonth,
+  pages: [Page<L.Row>],
+  layout: L,
+) -> Text {
+  require pages.size > 0
+
+  claim shows_pages(result, kind, pages, layout)
+
+  var text = ""
+  for at, page in pages {
+    invariant if at == 0 {
+      text.is_empty()
+    } else {
+      printed_pages(text).size == at and every done in 0..at {
+        shows_page(
+          printed_pages(text)[done],
+          kind,
+          pages[done],
+          done == 0,
+          done + 1 == pages.size,
+          layout,
+        )
+      }
+    }
+
+    lines = page_lines(kind, month, page, at + 1, is_last: at + 1 == pages.size, layout)
+    if at > 0 { text.add(form_feed) }
+    text.add(page_text(lines))
   }
 
   text

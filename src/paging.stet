@@ -2,20 +2,18 @@
 part proofs/paging
 
 import ./figures { Figures }
+import ./frame { footer_lines, header_lines }
 import ./outline {
   Block, Group, Level, Row, entries_in, has_figures, is_chained, left_open, max_block_lines,
 }
 import ./reading { Entry, ends_with_totals, entries, is_subtotal, open_below }
-
-pub const header_lines = 4  // The title, a blank line, the columns' names and a rule.
-pub const footer_lines = 2  // A rule, and the carried-forward line or the end of the report.
 
 // The shortest page has room for its brought-forward line and the tallest block.
 pub const min_page_length = header_lines + 1 + max_block_lines + footer_lines
 
 pub type PageLength = Int where it >= min_page_length
 
-pub data Page { brought_forward: Figures, rows: List<Row>, carried_forward: Figures }
+pub type Page = frame.Page<Row>
 
 // Only the first page has no brought-forward line.
 pub fn room_for_rows(page_length: PageLength, is_first: Bool) -> Int {
@@ -59,26 +57,26 @@ pub spec fn ends_with_figures(page: Page) -> Bool {
   page.rows.size > 0 and has_figures(page.rows[page.rows.size - 1])
 }
 
-fn Page.add(edit self, rows: [Row]) {
-  claim @rows == old @rows + rows
-  claim @carried_forward.cents == old @carried_forward.cents + cents_sold(rows)
-  claim @carried_forward.quantity == old @carried_forward.quantity + quantity_sold(rows)
+fn add_rows(edit page: Page, rows: [Row]) {
+  claim page.rows == old page.rows + rows
+  claim page.carried_forward.cents == old page.carried_forward.cents + cents_sold(rows)
+  claim page.carried_forward.quantity == old page.carried_forward.quantity + quantity_sold(rows)
 
   for row in rows {
-    if row is :sale(sale) { @carried_forward.add(sale) }
+    if row is :sale(sale) { page.carried_forward.add(sale) }
   }
 
-  @rows.extend(rows)
+  page.rows.extend(rows)
 }
 
-// Starts the page after this one, for a block that didn't fit.
-fn Page.continuation(self, block: Block) -> Page {
+// Starts the next page, for a block that didn't fit.
+fn continuation(page: Page, block: Block) -> Page {
   claim adds_up(result)
   claim repeats(result.rows, block.open_groups)
   claim open_below([], result.rows) == block.open_groups and entries([], result.rows).is_empty()
 
   rows = block.open_groups.map(group => Row.repeated_heading(group))
-  Page { brought_forward: @carried_forward, rows, carried_forward: @carried_forward }
+  Page { brought_forward: page.carried_forward, rows, carried_forward: page.carried_forward }
 }
 
 pub fn paginate(blocks: [Block], page_length: PageLength) -> List<Page> {
@@ -124,7 +122,7 @@ pub fn paginate(blocks: [Block], page_length: PageLength) -> List<Page> {
 
     lines_needed = Int(block.has_gap) + block.rows.size
     if page.rows.size + lines_needed > room_for_rows(page_length, is_first: pages.is_empty()) {
-      next = page.continuation(block)
+      next = continuation(page, block)
       pages.push(page)
       page = next
     } else if block.has_gap {
@@ -132,7 +130,7 @@ pub fn paginate(blocks: [Block], page_length: PageLength) -> List<Page> {
     }
 
     proof reading_goes_on(page.rows, block.rows)
-    page.add(block.rows)
+    add_rows(edit page, block.rows)
   }
 
   pages.push(page)

@@ -2,9 +2,8 @@
 part proofs/report
 
 import time
-import ./columns { Columns }
 import ./compare
-import ./frame { Kind, carries_to, printed_pages }
+import ./frame { Kind, carries_to, printed_pages, shows_pages }
 import ./legacy { Legacy }
 import ./outline { Level }
 import ./paging { Page, PageLength, entries_on }
@@ -76,7 +75,7 @@ pub fn write(month: time.YearMonth, sales: [Sale], page_length: PageLength) -> R
     any paging.paginate(_, length) returned pages {
       length == page_length
         and account_for(pages, sales)
-        and result.text == report_layout.render(:report, month, pages, ReportLayout.fitting(pages))
+        and result.text == frame.render(:report, month, pages, ReportLayout.fitting(pages))
     }
   }
 
@@ -87,7 +86,7 @@ pub fn write(month: time.YearMonth, sales: [Sale], page_length: PageLength) -> R
       and (paging.paginate(_, _) returned result.pages)
       and account_for(result.pages, sales)
       and result.layout == ReportLayout.fitting(result.pages)
-      and result.text == report_layout.render(:report, month, result.pages, result.layout)
+      and result.text == frame.render(:report, month, result.pages, result.layout)
   }
 
   // The extractor read this very text, and found each sale once and nothing else.
@@ -121,8 +120,8 @@ pub fn write(month: time.YearMonth, sales: [Sale], page_length: PageLength) -> R
   pages = paging.paginate(outline.blocks(ordered), page_length)
   proof reading.order_is_ignored(entries_on(pages), ordered, sales)
   layout = ReportLayout.fitting(pages)
-  text = report_layout.render(:report, month, pages, layout)
-  proof text_keeps_the_rules(printed_pages(text), :report, pages, layout.columns, page_length)
+  text = frame.render(:report, month, pages, layout)
+  proof text_keeps_the_rules(text, :report, pages, layout, page_length)
 
   // The old printer gets the sales unsorted, so that their order is checked too.
   restored_figures =
@@ -137,11 +136,7 @@ pub fn write(month: time.YearMonth, sales: [Sale], page_length: PageLength) -> R
 // cover.
 pub fn Report.as_excerpt(self, level: Level) -> Text {
   // The text shows just the report's pages down to that total, and each is titled as an excerpt.
-  spec shown = paging.up_to_total(@pages, level)
-  claim printed_pages(result).size == shown.size and every at, page in shown {
-    lines = printed_pages(result)[at]
-    report_layout.shows_page(lines, :excerpt, page, at == 0, at + 1 == shown.size, @layout.columns)
-  }
+  claim shows_pages(result, :excerpt, paging.up_to_total(@pages, level), @layout)
 
   // No page is longer than the paper, and none strands a heading.
   claim every lines in printed_pages(result) {
@@ -154,9 +149,9 @@ pub fn Report.as_excerpt(self, level: Level) -> Text {
   }
 
   kept = paging.up_to_total(@pages, level)
-  text = report_layout.render(:excerpt, @month, kept, @layout)
+  text = frame.render(:excerpt, @month, kept, @layout)
 
   // The reasons are the same as for the report, since a title changes no other line.
-  proof text_keeps_the_rules(printed_pages(text), :excerpt, kept, @layout.columns, @page_length)
+  proof text_keeps_the_rules(text, :excerpt, kept, @layout, @page_length)
   text
 }

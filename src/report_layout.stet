@@ -1,10 +1,11 @@
-// Turns a report's pages into text. Widths count code points, as the old printer's do.
+// The columns of a report or an excerpt, and the line for each row. Widths count code points, as
+// the old printer's do.
 import time
 import ./columns { Columns, cells, fits, gutter, usual_columns }
 import ./figures { Figures, amount_text, quantity_text, written_amount }
-import ./frame { Kind, form_feed, is_last_line, is_title, page_text, printed_pages }
+import ./frame { Layout }
 import ./outline { Group, Row }
-import ./paging { Page, footer_lines, header_lines }
+import ./paging { Page }
 import ./sales { is_one_line, name_is_one_line }
 
 const label_width = 45
@@ -91,27 +92,7 @@ pub fn ReportLayout.fitting(pages: [Page]) -> ReportLayout {
   ReportLayout { columns }
 }
 
-pub fn ReportLayout.page_width(self) -> Int {
-  label_width + @columns.quantity + @columns.amount + 2 * gutter.size
-}
-
 spec fn margin(group: Group) -> [u8] { repeated_byte(' ', 2 * Int(group.level)) }
-
-pub spec fn shows_row(line: [u8], row: Row, columns: Columns) -> Bool {
-  match row {
-    :heading(group) => line == margin(group) + group.level.title + ": " + group.name
-    :repeated_heading(group) =>
-      line == margin(group) + group.level.title + " (continued): " + group.name
-    :sale(sale) => line
-      == ("      " + time.date_text(sale.date) + "  " + sale.invoice).pad_end(45, ' ')
-        + cells(Figures { quantity: sale.quantity, cents: sale.amount.units }, columns)
-    :subtotal(group, figures) =>
-      line.starts_with(margin(group) + "Total for ") and line.ends_with(cells(figures, columns))
-    :grand_total(figures) =>
-      line.starts_with("GRAND TOTAL") and line.ends_with(cells(figures, columns))
-    :gap => line.is_empty()
-  }
-}
 
 fn ReportLayout.line(self, label: Str, quantity: Str, amount: Str) -> Text {
   claim result
@@ -154,127 +135,55 @@ fn subtotal_label(group: Group) -> Text {
   start + group.name.first_chars(label_width - start.size)
 }
 
-fn ReportLayout.row_line(self, row: Row) -> Text {
-  claim shows_row(result, row, @columns)
-  claim is_one_line(result)
+pub ReportLayout is Layout {
+  Row = outline.Row
 
-  if row is :heading(group) | :repeated_heading(group) {
-    proof name_is_one_line(group.name)
-  }
-
-  if row is :sale(sale) {
-    proof name_is_one_line(sale.invoice)
-  }
-
-  match row {
-    :heading(group) => "{indent(group)}{group.level.title}: {group.name}"
-    :repeated_heading(group) => "{indent(group)}{group.level.title} (continued): {group.name}"
-    :sale(sale) => @figures_line("      {sale.date}  {sale.invoice}", Figures.of_sale(sale))
-    :subtotal(group, figures) => @figures_line(subtotal_label(group), figures)
-    :grand_total(figures) => @figures_line("GRAND TOTAL", figures)
-    :gap => ""
-  }
-}
-
-pub spec fn forward_line(label: [u8], figures: Figures, columns: Columns) -> [u8] {
-  label + repeated_byte(' ', 30) + cells(figures, columns)
-}
-
-// Whether the lines are a header of four, any brought-forward line, the rows and a footer of two.
-pub spec fn shows_page(
-  lines: [[u8]],
-  kind: Kind,
-  page: Page,
-  is_first: Bool,
-  is_last: Bool,
-  columns: Columns,
-) -> Bool {
-  top = 4 + Int(not is_first)
-  lines.size == top + page.rows.size + 2
-    and is_title(lines[0], kind)
-    and (is_first or lines[4] == forward_line("Brought forward", page.brought_forward, columns))
-    and (every at, row in page.rows { shows_row(lines[top + at], row, columns) })
-    and if is_last {
-      is_last_line(lines[lines.size - 1], kind)
-    } else {
-      lines[lines.size - 1] == forward_line("Carried forward", page.carried_forward, columns)
+  spec fn shows_row(self, line: [u8], row: Row) -> Bool {
+    match row {
+      :heading(group) => line == margin(group) + group.level.title + ": " + group.name
+      :repeated_heading(group) =>
+        line == margin(group) + group.level.title + " (continued): " + group.name
+      :sale(sale) => line
+        == ("      " + time.date_text(sale.date) + "  " + sale.invoice).pad_end(45, ' ')
+          + cells(Figures { quantity: sale.quantity, cents: sale.amount.units }, @columns)
+      :subtotal(group, figures) =>
+        line.starts_with(margin(group) + "Total for ") and line.ends_with(cells(figures, @columns))
+      :grand_total(figures) =>
+        line.starts_with("GRAND TOTAL") and line.ends_with(cells(figures, @columns))
+      :gap => line.is_empty()
     }
-}
-
-fn ReportLayout.rule(self) -> Text {
-  claim is_one_line(result)
-
-  "-".repeat(@page_width())
-}
-
-fn ReportLayout.header(
-  self,
-  kind: Kind,
-  month: time.YearMonth,
-  page_number: Int,
-) -> [Text; header_lines] {
-  claim is_title(result[0], kind) and every line in result { is_one_line(line) }
-
-  title = kind.title_line(month, page_number, @page_width())
-  [title, "", @line("Region / Branch / Product / Sale", "Quantity", "Amount"), @rule()]
-}
-
-fn ReportLayout.footer(self, kind: Kind, page: Page, is_last: Bool) -> [Text; footer_lines] {
-  if is_last { return [@rule(), kind.last_line()] }
-  [@rule(), @figures_line("Carried forward", page.carried_forward)]
-}
-
-fn ReportLayout.page_lines(
-  self,
-  kind: Kind,
-  month: time.YearMonth,
-  page: Page,
-  number: Int,
-  is_last: Bool,
-) -> List<Text> {
-  claim shows_page(result, kind, page, number == 1, is_last, @columns)
-  claim every line in result { is_one_line(line) }
-
-  var lines = List<Text>()
-  lines.extend(@header(kind, month, number))
-  if number != 1 {
-    lines.push(@figures_line("Brought forward", page.brought_forward))
   }
 
-  for row in page.rows { lines.push(@row_line(row)) }
-  lines.extend(@footer(kind, page, is_last))
-  lines
-}
-
-pub fn render(kind: Kind, month: time.YearMonth, pages: [Page], layout: ReportLayout) -> Text {
-  require pages.size > 0
-
-  // Split at its form feeds and line feeds, the text is these pages and nothing more.
-  claim printed_pages(result).size == pages.size and every at, page in pages {
-    shows_page(printed_pages(result)[at], kind, page, at == 0, at + 1 == pages.size, layout.columns)
+  spec fn forward_cells(self, figures: Figures) -> [u8] {
+    repeated_byte(' ', 30) + cells(figures, @columns)
   }
 
-  var text = ""
-  for at, page in pages {
-    invariant if at == 0 {
-      text.is_empty()
-    } else {
-      printed_pages(text).size == at and every done in 0..at {
-        shows_page(
-          printed_pages(text)[done],
-          kind,
-          pages[done],
-          done == 0,
-          done + 1 == pages.size,
-          layout.columns,
-        )
-      }
+  fn page_width(self) -> Int {
+    label_width + @columns.quantity + @columns.amount + 2 * gutter.size
+  }
+
+  fn column_names(self) -> Text {
+    @line("Region / Branch / Product / Sale", "Quantity", "Amount")
+  }
+
+  fn row_line(self, row: Row) -> Text {
+    if row is :heading(group) | :repeated_heading(group) {
+      proof name_is_one_line(group.name)
     }
 
-    sheet = page_text(layout.page_lines(kind, month, page, at + 1, is_last: at + 1 == pages.size))
-    if at > 0 { text.add(form_feed) }
-    text.add(sheet)
+    if row is :sale(sale) {
+      proof name_is_one_line(sale.invoice)
+    }
+
+    match row {
+      :heading(group) => "{indent(group)}{group.level.title}: {group.name}"
+      :repeated_heading(group) => "{indent(group)}{group.level.title} (continued): {group.name}"
+      :sale(sale) => @figures_line("      {sale.date}  {sale.invoice}", Figures.of_sale(sale))
+      :subtotal(group, figures) => @figures_line(subtotal_label(group), figures)
+      :grand_total(figures) => @figures_line("GRAND TOTAL", figures)
+      :gap => ""
+    }
   }
 
-  text
+  fn forward_line(self, label: Str, figures: Figures) -> Text { @figures_line(label, figures) }
 }

@@ -1,3 +1,4 @@
+import ./frame { form_feed, render }
 import ./legacy { Legacy }
 import ./paging { PageLength }
 import ./sales { Sale, in_report_order }

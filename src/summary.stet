@@ -2,7 +2,7 @@
 part proofs/summary
 
 import ./contents { has_right_pages, sums_in, sums_of }
-import ./frame { carries_to, printed_pages }
+import ./frame { carries_to, printed_pages, shows_pages }
 import ./paging { entries_on }
 import ./report { Report }
 import ./summary_layout { SummaryLayout }
@@ -24,7 +24,7 @@ pub fn write(written: Report) -> Summary {
   claim any summary_paging.paginate(_, _) returned pages {
     sums_of(totals_on(pages)) == sums_in(entries_on(written.pages))
       and (every total in totals_on(pages) { has_right_pages(total, written.pages) })
-      and summary_layout.shows_pages(result.text, pages, SummaryLayout.fitting(pages))
+      and shows_pages(result.text, :summary, pages, SummaryLayout.fitting(pages))
   }
 
   claim result.page_count == printed_pages(result.text).size
@@ -41,7 +41,7 @@ pub fn write(written: Report) -> Summary {
 
   pages = summary_paging.paginate(contents.totals(written.pages), written.page_length)
   layout = SummaryLayout.fitting(pages)
-  text = summary_layout.render(written.month, pages, layout)
-  proof text_keeps_the_rules(printed_pages(text), pages, layout, written.page_length)
+  text = frame.render(:summary, written.month, pages, layout)
+  proof text_keeps_the_rules(text, pages, layout, written.page_length)
   Summary { text, page_count: pages.size }
 }

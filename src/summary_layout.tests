@@ -9,7 +9,9 @@ fn branch_total(name: Name, first_page: Int = 1, last_page: Int = 1, cents: i128
 
 fn lines_of(totals: [Total]) -> List<Text> {
   pages = summary_paging.paginate(totals, 12)
-  render(december, pages, SummaryLayout.fitting(pages)).lines().map(line => copy line)
+  frame.render(:summary, december, pages, SummaryLayout.fitting(pages))
+    .lines()
+    .map(line => copy line)
 }
 
 test "the pages column widens only for an entry that doesn't fit" {

@@ -3,6 +3,7 @@ part proofs/summary_paging
 
 import ./contents { Total }
 import ./figures { Figures }
+import ./frame
 import ./paging { PageLength, room_for_rows }
 import ./sales { Name }
 
@@ -17,7 +18,7 @@ pub type Row =
   | total(Total)
   | gap
 
-pub data Page { brought_forward: Figures, rows: List<Row>, carried_forward: Figures }
+pub type Page = frame.Page<Row>
 
 spec fn totals_in(rows: [Row]) -> [Total] {
   rows.flat_map(row => if row is :total(total) { [total] } else { [] })
@@ -90,25 +91,25 @@ fn block_rows(total: Total, is_new_region: Bool, region_total: Total?) -> List<R
   rows
 }
 
-fn Page.add(edit self, rows: [Row]) {
-  claim @rows == old @rows + rows
-  claim @carried_forward.cents == old @carried_forward.cents + branch_cents(rows)
-  claim @carried_forward.quantity == old @carried_forward.quantity + branch_quantity(rows)
+fn add_rows(edit page: Page, rows: [Row]) {
+  claim page.rows == old page.rows + rows
+  claim page.carried_forward.cents == old page.carried_forward.cents + branch_cents(rows)
+  claim page.carried_forward.quantity == old page.carried_forward.quantity + branch_quantity(rows)
 
   for row in rows {
     if row is :total(total) and total.branch() is not none {
-      @carried_forward.quantity += total.figures.quantity
-      @carried_forward.cents += total.figures.cents
+      page.carried_forward.quantity += total.figures.quantity
+      page.carried_forward.cents += total.figures.cents
     }
   }
 
-  @rows.extend(rows)
+  page.rows.extend(rows)
 }
 
-// Starts the page after this one.
-fn Page.continuation(self, open_region: Name?) -> Page {
+// Starts the next page.
+fn continuation(page: Page, open_region: Name?) -> Page {
   rows: List<Row> = if open_region is some(name) { [:repeated_heading(name)] } else { [] }
-  Page { brought_forward: @carried_forward, rows, carried_forward: @carried_forward }
+  Page { brought_forward: page.carried_forward, rows, carried_forward: page.carried_forward }
 }
 
 pub fn paginate(totals: [Total], page_length: PageLength) -> List<Page> {
@@ -156,7 +157,7 @@ pub fn paginate(totals: [Total], page_length: PageLength) -> List<Page> {
     has_gap = at > 0 and is_new_region
     lines_needed = Int(has_gap) + rows.size
     if page.rows.size + lines_needed > room_for_rows(page_length, is_first: pages.is_empty()) {
-      next = page.continuation(if is_new_region { none } else { total.region() })
+      next = continuation(page, if is_new_region { none } else { total.region() })
       pages.push(page)
       page = next
     } else if has_gap {
@@ -164,7 +165,7 @@ pub fn paginate(totals: [Total], page_length: PageLength) -> List<Page> {
     }
 
     proof block_is_named(page.rows, rows, total, is_new_region, region_total)
-    page.add(rows)
+    add_rows(edit page, rows)
     at += 1 + Int(is_closed)
   }
 

@@ -1,23 +1,15 @@
 part of summary
 
 // What paging proves of the pages is also true of the lines that show them.
-proof fn text_keeps_the_rules(
-  printed: [[[u8]]],
-  pages: [Page],
-  layout: SummaryLayout,
-  page_length: Int,
-) {
-  require printed.size == pages.size
-  require every at, page in pages {
-    summary_layout.shows_page(printed[at], page, at == 0, at + 1 == pages.size, layout)
-  }
-
+proof fn text_keeps_the_rules(text: [u8], pages: [Page], layout: SummaryLayout, page_length: Int) {
+  require shows_pages(text, :summary, pages, layout)
   require every at, page in pages {
     summary_paging.ends_with_a_total(page) and page.rows.size + 6 + Int(at > 0) <= page_length
   }
 
   require every at in 1..pages.size { pages[at].brought_forward == pages[at - 1].carried_forward }
 
+  spec printed = printed_pages(text)
   claim every lines in printed { lines.size <= page_length }
   claim every at, lines in printed { ends_below_its_headings(lines) } by {
     total_is_no_heading(lines[lines.size - 3], pages[at].rows[pages[at].rows.size - 1], layout)
@@ -27,6 +19,6 @@ proof fn text_keeps_the_rules(
 }
 
 proof fn total_is_no_heading(line: [u8], row: summary_paging.Row, layout: SummaryLayout) {
-  require summary_layout.shows_row(line, row, layout), row is :total(_)
+  require layout.shows_row(line, row), row is :total(_)
   claim is_total(line)
 }
