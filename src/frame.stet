@@ -15,7 +15,14 @@ pub data Page<Row> { brought_forward: Figures, rows: List<Row>, carried_forward:
 pub trait Layout {
   type Row
 
+  // Whether it's a sale or a total, and so not a heading or a blank.
+  spec has_figures(row: Self.Row) -> Bool
+
+  // Whether it begins as the line for such a row does.
+  spec begins_as_figures(line: [u8]) -> Bool
+
   spec shows_row(self, line: [u8], row: Self.Row) -> Bool
+    claim if result and Self.has_figures(row) { Self.begins_as_figures(line) }
 
   // What follows the words "Brought forward" or "Carried forward".
   spec forward_cells(self, figures: Figures) -> [u8]
@@ -80,14 +87,6 @@ spec fn lines_on(sheet: [u8]) -> [[u8]] {
   if lines[lines.size - 1].is_empty() { lines[..lines.size - 1] } else { lines }
 }
 
-// Whether a page's last line and the next one's fifth differ only in their first word.
-pub spec fn carries_to(lines: [[u8]], next: [[u8]]) -> Bool {
-  foot = lines.last() else return false
-  foot.starts_with("Carried forward")
-    and next.size > 4
-    and next[4] == "Brought forward" + foot[15..]
-}
-
 // Whether the lines are a header of four, any brought-forward line, the rows and a footer of two.
 spec fn shows_page<L: Layout>(
   lines: [[u8]],
@@ -119,6 +118,38 @@ pub spec fn shows_pages<L: Layout>(
   printed_pages(text).size == pages.size and every at, page in pages {
     shows_page(printed_pages(text)[at], kind, page, at == 0, at + 1 == pages.size, layout)
   }
+}
+
+// Whether the pages fit the paper, end with figures and bring forward what was carried forward.
+pub spec fn are_sound<L: Layout>(pages: [Page<L.Row>], page_length: Int) -> Bool {
+  pages.size > 0
+    and (every at, page in pages {
+      page.rows.size > 0
+        and L.has_figures(page.rows[page.rows.size - 1])
+        and page.rows.size + 6 + Int(at > 0) <= page_length
+    })
+    and every at in 1..pages.size { pages[at].brought_forward == pages[at - 1].carried_forward }
+}
+
+// The same three rules, as someone with only the text would check them.
+pub spec fn keeps_the_rules<L: Layout>(text: [u8], page_length: Int) -> Bool {
+  printed = printed_pages(text)
+  (every lines in printed {
+    lines.size <= page_length and ends_below_its_headings<L>(lines)
+  }) and every at in 1..printed.size { carries_to(printed[at - 1], printed[at]) }
+}
+
+// Whether the line above a page's footer is a sale or a total.
+spec fn ends_below_its_headings<L: Layout>(lines: [[u8]]) -> Bool {
+  lines.size >= 3 and L.begins_as_figures(lines[lines.size - 3])
+}
+
+// Whether a page's last line and the next one's fifth differ only in their first word.
+spec fn carries_to(lines: [[u8]], next: [[u8]]) -> Bool {
+  foot = lines.last() else return false
+  foot.starts_with("Carried forward")
+    and next.size > 4
+    and next[4] == "Brought forward" + foot[15..]
 }
 
 fn page_lines<L: Layout>(

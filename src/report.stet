@@ -1,9 +1,7 @@
 // Writes a report, and has the older module check it.
-part proofs/report
-
 import time
 import ./compare
-import ./frame { Kind, carries_to, printed_pages, shows_pages }
+import ./frame { are_sound, keeps_the_rules, shows_pages }
 import ./legacy { Legacy }
 import ./outline { Level }
 import ./paging { Page, PageLength, entries_on }
@@ -20,7 +18,7 @@ pub type Report {
   pub readonly text: Text,
   pub readonly restored_figures: Int,  // How many the old printer shows as asterisks.
 }
-  claim are_sound(@pages, @page_length)
+  claim are_sound<ReportLayout>(@pages, @page_length)
 
 pub data NotRecovered {}
 
@@ -34,41 +32,10 @@ spec fn account_for(pages: [Page], sales: [Sale]) -> Bool {
     and (sales.is_empty() or ends_with_totals(listed))
 }
 
-// Whether the pages fit the paper, end with figures and bring forward what was carried forward.
-spec fn are_sound(pages: [Page], page_length: Int) -> Bool {
-  pages.size > 0
-    and (every at, page in pages {
-      paging.ends_with_figures(page) and page.rows.size + 6 + Int(at > 0) <= page_length
-    })
-    and every at in 1..pages.size { pages[at].brought_forward == pages[at - 1].carried_forward }
-}
-
-// Whether the line above a page's footer is a sale or a total, and so not a heading or a blank.
-spec fn ends_below_its_headings(lines: [[u8]]) -> Bool {
-  lines.size >= 3 and is_sale_or_total(lines[lines.size - 3])
-}
-
-spec fn is_sale_or_total(line: [u8]) -> Bool {
-  line.starts_with("      ")
-    or line.starts_with("    Total for ")
-    or line.starts_with("  Total for ")
-    or line.starts_with("Total for ")
-    or line.starts_with("GRAND TOTAL")
-}
-
 pub fn write(month: time.YearMonth, sales: [Sale], page_length: PageLength) -> Report {
-  // In the text itself, no page is longer than the paper, and none strands a heading.
-  claim if succeeds {
-    every lines in printed_pages(result.text) {
-      lines.size <= page_length and ends_below_its_headings(lines)
-    }
-  }
-
-  // What a page carries forward, the next one brings forward.
-  claim if succeeds {
-    printed = printed_pages(result.text)
-    every at in 1..printed.size { carries_to(printed[at - 1], printed[at]) }
-  }
+  // In the text itself, no page is longer than the paper or strands a heading, and each brings
+  // forward what the one before it carried forward.
+  claim if succeeds { keeps_the_rules<ReportLayout>(result.text, page_length) }
 
   // The text shows pages of this length that account for the sales, in whatever order those came.
   claim if succeeds {
@@ -121,7 +88,7 @@ pub fn write(month: time.YearMonth, sales: [Sale], page_length: PageLength) -> R
   proof reading.order_is_ignored(entries_on(pages), ordered, sales)
   layout = ReportLayout.fitting(pages)
   text = frame.render(:report, month, pages, layout)
-  proof text_keeps_the_rules(text, :report, pages, layout, page_length)
+  proof frame.text_keeps_the_rules(text, :report, pages, layout, page_length)
 
   // The old printer gets the sales unsorted, so that their order is checked too.
   restored_figures =
@@ -138,20 +105,11 @@ pub fn Report.as_excerpt(self, level: Level) -> Text {
   // The text shows just the report's pages down to that total, and each is titled as an excerpt.
   claim shows_pages(result, :excerpt, paging.up_to_total(@pages, level), @layout)
 
-  // No page is longer than the paper, and none strands a heading.
-  claim every lines in printed_pages(result) {
-    lines.size <= @page_length and ends_below_its_headings(lines)
-  }
-
-  // What a page carries forward, the next one brings forward.
-  claim every at in 1..printed_pages(result).size {
-    carries_to(printed_pages(result)[at - 1], printed_pages(result)[at])
-  }
+  // It keeps the same rules on pages as the report.
+  claim keeps_the_rules<ReportLayout>(result, @page_length)
 
   kept = paging.up_to_total(@pages, level)
   text = frame.render(:excerpt, @month, kept, @layout)
-
-  // The reasons are the same as for the report, since a title changes no other line.
-  proof text_keeps_the_rules(text, :excerpt, kept, @layout, @page_length)
+  proof frame.text_keeps_the_rules(text, :excerpt, kept, @layout, @page_length)
   text
 }

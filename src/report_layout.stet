@@ -138,6 +138,16 @@ fn subtotal_label(group: Group) -> Text {
 pub ReportLayout is Layout {
   Row = outline.Row
 
+  spec fn has_figures(row: Row) -> Bool { outline.has_figures(row) }
+
+  spec fn begins_as_figures(line: [u8]) -> Bool {
+    line.starts_with("      ")
+      or line.starts_with("    Total for ")
+      or line.starts_with("  Total for ")
+      or line.starts_with("Total for ")
+      or line.starts_with("GRAND TOTAL")
+  }
+
   spec fn shows_row(self, line: [u8], row: Row) -> Bool {
     match row {
       :heading(group) => line == margin(group) + group.level.title + ": " + group.name

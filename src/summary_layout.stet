@@ -100,6 +100,12 @@ fn total_label(total: Total) -> Text {
 pub SummaryLayout is Layout {
   Row = summary_paging.Row
 
+  spec fn has_figures(row: Row) -> Bool { row is :total(_) }
+
+  spec fn begins_as_figures(line: [u8]) -> Bool {
+    line.starts_with("  ") or line.starts_with("Total for ") or line.starts_with("GRAND TOTAL")
+  }
+
   spec fn shows_row(self, line: [u8], row: Row) -> Bool {
     match row {
       :heading(region) => line == "Region: " + region.bytes
