@@ -37,21 +37,17 @@ pub fn write(month: time.YearMonth, sales: [Sale], page_length: PageLength) -> R
   // forward what the one before it carried forward.
   claim if succeeds { keeps_the_rules<ReportLayout>(result.text, page_length) }
 
-  // The text shows pages of this length that account for the sales, in whatever order those came.
-  claim if succeeds {
-    any paging.paginate(_, length) returned pages {
-      length == page_length
-        and account_for(pages, sales)
-        and result.text == frame.render(:report, month, pages, ReportLayout.fitting(pages))
-    }
-  }
-
-  // It keeps what that text was written from, for a summary or an excerpt.
+  // It keeps the month, the page length and the pages that were made for that length, for a summary
+  // or an excerpt.
   claim if succeeds {
     result.month == month
       and result.page_length == page_length
-      and (paging.paginate(_, _) returned result.pages)
-      and account_for(result.pages, sales)
+      and paging.paginate(_, page_length) returned result.pages
+  }
+
+  // Those pages account for the sales, in whatever order they came, and the text shows them.
+  claim if succeeds {
+    account_for(result.pages, sales)
       and result.layout == ReportLayout.fitting(result.pages)
       and result.text == frame.render(:report, month, result.pages, result.layout)
   }
