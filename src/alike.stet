@@ -1,7 +1,8 @@
 // Finds groups whose names look alike. It only reports them, and they stay separate groups.
 import unicode
 import ./outline { Level }
-import ./sales { Export, Sale, is_visible }
+import ./sales { Sale, is_visible }
+import ./sales_csv { Export }
 
 // A group's name, after the names of the groups that hold it. Those are empty where there's none.
 // The groups of one level sort in the report's order.

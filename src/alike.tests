@@ -2,7 +2,7 @@ import ./samples { december, header }
 
 // Each row is a region, a branch and a product.
 fn export_of(rows: [Text]) -> Export {
-  sales.parse(header + rows.map(row => "{row},2026-12-01,A,1,1\n").join(""), december)
+  sales_csv.parse(header + rows.map(row => "{row},2026-12-01,A,1,1\n").join(""), december)
 }
 
 // Each set, as its names and their lines.
@@ -53,7 +53,7 @@ test "names are only compared within the very same group" {
 }
 
 test "a group's line is that of its own first row in the file, whatever the date" {
-  export = sales.parse(
+  export = sales_csv.parse(
     header + """
       S,Leeds,P,2026-12-01,A,1,1
       N,leeds,P,2026-12-09,A,1,1

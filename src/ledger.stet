@@ -1,6 +1,7 @@
 // Compares the sales that were read with figures from the ledger, to catch an export that's short.
 import ./figures { Figures, amount_text }
-import ./sales { Sale, WrittenAmount }
+import ./sales { Sale }
+import ./sales_csv { WrittenAmount }
 
 pub type SaleCount = Int where it >= 0
 

@@ -13,7 +13,8 @@ import ./ledger { SaleCount }
 import ./legacy
 import ./paging { PageLength }
 import ./report { Report }
-import ./sales { Export, Sale, WrittenAmount }
+import ./sales { Sale }
+import ./sales_csv { Export, WrittenAmount }
 import ./summary
 
 // Python's dates have no year 0.
@@ -74,7 +75,7 @@ type Failure { problem: Problem, messages: List<LogLine> }
 fn read_sales(options: Options) -> Export {
   // It returns all that was parsed, for the month that was asked for.
   claim if succeeds {
-    any sales.parse(_, month) returned parsed { month == options.month and result == parsed }
+    any sales_csv.parse(_, month) returned parsed { month == options.month and result == parsed }
   }
 
   // Input that stops in the middle of a line is never read as sales.
@@ -88,7 +89,7 @@ fn read_sales(options: Options) -> Export {
 
   text = bytes.utf8()
     else fail Failure { problem: :invalid_sales, messages: ["the input isn't UTF-8"] }
-  sales.parse(text, options.month) catch e {
+  sales_csv.parse(text, options.month) catch e {
     fail Failure { problem: :invalid_sales, messages: [system.unquoted_line("{e}")] }
   }
 }

@@ -1,4 +1,5 @@
 import ./samples { Sample, ShortPage, december, from_csv }
+import ./sales_csv
 
 // The claims on `write` would still hold if its checks refused everything.
 test "valid sales always pass both checks" (drawn: List<Sample>, page_length: ShortPage) {
@@ -43,7 +44,7 @@ test "a month with no sales is one page" { expect write(december, [], 12).pages.
 test "damaged input is either refused as it's read, or reported in full" (position: u16, byte: u8) {
   var input = concat([samples.header, "N,\"B, b\",P,2026-12-01,A-1,10,-1.50\n"])
   input[Int(position) % input.size] = byte
-  parsed = sales.parse(input.utf8_lossy(), december) catch _ { return }
+  parsed = sales_csv.parse(input.utf8_lossy(), december) catch _ { return }
   _ = write(december, parsed.sales, 12)
 }
 

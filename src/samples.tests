@@ -1,12 +1,13 @@
 // Sales for other modules' tests.
 import time
 import ./sales { Sale }
+import ./sales_csv
 
 pub const december = time.YearMonth { year: 2026, month: 12 }
 pub const header = "region,branch,product,date,invoice,quantity,amount\n"
 
 // The last row needs no line break.
-pub fn from_csv(rows: Str) -> List<Sale> { sales.parse("{header}{rows}\n", december).sales }
+pub fn from_csv(rows: Str) -> List<Sale> { sales_csv.parse("{header}{rows}\n", december).sales }
 
 // There are few names, so that sales share groups. Some are too long, or look like other lines.
 pub table SampleName | text: Str {
