@@ -1,9 +1,24 @@
 // Compares the sales that were read with figures from the ledger, to catch an export that's short.
 import ./figures { Figures, amount_text }
-import ./sales { Sale }
-import ./sales_csv { WrittenAmount }
+import ./sales { Money, Sale }
+import ./sales_csv
 
 pub type SaleCount = Int where it >= 0
+
+// An amount on the command line, which is written as a sale's is.
+pub data WrittenAmount { amount: Money }
+
+pub WrittenAmount is Shown {
+  fn text(self) -> Text { @amount.text() }
+}
+
+pub WrittenAmount is FromText {
+  misfit = "must be a number with at most 2 decimal places and no commas"
+
+  fn read(text: Str) -> WrittenAmount? {
+    WrittenAmount { amount: try sales_csv.parse_amount(text) }
+  }
+}
 
 // Whether the sales come to every figure that was given.
 pub spec fn agrees(sales: [Sale], counts: [SaleCount], amounts: [WrittenAmount]) -> Bool {

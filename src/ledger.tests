@@ -1,5 +1,4 @@
 import ./samples { from_csv }
-import ./sales { Money }
 
 fn given(amount: Money) -> List<WrittenAmount> { [WrittenAmount { amount }] }
 

@@ -9,12 +9,12 @@ import unix { Stderr }
 import ./alike
 import ./compare
 import ./excerpt { Selection }
-import ./ledger { SaleCount }
+import ./ledger { SaleCount, WrittenAmount }
 import ./legacy
 import ./paging { PageLength }
 import ./report { Report }
 import ./sales { Sale }
-import ./sales_csv { Export, WrittenAmount }
+import ./sales_csv { Export }
 import ./summary
 
 // Python's dates have no year 0.

@@ -1,3 +1,4 @@
+import ./ledger { WrittenAmount }
 import ./samples { Sample, december, from_csv }
 
 test "columns are found by name, and cells are trimmed" {
@@ -77,11 +78,11 @@ fn with_cell(line: Str, column: Int, cell: Str) -> Text {
 test "a line break in the header or an ignored cell is refused, at the line where its row starts" {
   (header, row) = (samples.header.trim(), "N,B,P,2026-12-01,A,1,1")
   cell = quoted("two{each("\n", "\r\n", "\r")}lines")
-  expect parse("\n{header},{cell}\n", december) fails LineBreakInCell { line: 2 }
+  expect parse("\n{header},{cell}\n", december) fails :line_break_in_cell(2)
   expect parse(
     "{header},{each("note", "")}\n{row},\n\n{row},{cell}\n",
     december,
-  ) fails LineBreakInCell { line: 4 }
+  ) fails :line_break_in_cell(4)
 }
 
 test "a file is refused wherever a line is cut, whichever column is last" (drawn: List<Sample>) {
@@ -105,9 +106,13 @@ test "a file is refused wherever a line is cut, whichever column is last" (drawn
   }
 }
 
-test "a row that could be misread is refused" {
-  row = each("N,B,P,2026-12-01,A,1,1,234.50", "N,B,P,2026-12-01,A,1", "N,B,P,2026-12-01,\"A,1,1")
-  expect from_csv("{row}\nN,B,P,2026-12-01,B,1,1\n") fails csv.ParseError { line: 2, .. }
+test "a month may have no sales, but its file needs a header" {
+  expect from_csv("").is_empty()
+  expect parse("", december) fails :missing_column("region")
+  expect parse("region,branch\n", december) fails :missing_column("product")
+  expect parse(samples.header.replace("amount", "amount\u{c}"), december) fails :missing_column(
+    "amount"
+  )
 }
 
 test "a header may not repeat a name, but may have several columns with none" {
@@ -157,6 +162,16 @@ test "a header is refused just if it repeats a name, however its names are padde
       lines: List.filled(sale_count, header_line + 1),
     }
   }
+}
+
+test "a row that could be misread is refused" {
+  row = each("N,B,P,2026-12-01,A,1,1,234.50", "N,B,P,2026-12-01,A,1", "N,B,P,2026-12-01,\"A,1,1")
+  expect from_csv("{row}\nN,B,P,2026-12-01,B,1,1\n") fails csv.ParseError { line: 2, .. }
+}
+
+test "a sale from another month is refused" {
+  date = each("2026-11-30", "2027-01-01", "2025-12-15")
+  expect from_csv("N,B,P,{date},A,1,1") fails :wrong_month(2, _, _)
 }
 
 test "a name that would break the layout is refused" {
@@ -235,18 +250,4 @@ test "an amount outside the file is read just as a sale's is" (picks: List<u8>) 
   text = picks.first_items(5).map(pick => pieces[Int(pick) % pieces.size]).join("")
   read = from_csv("N,B,P,2026-12-01,A,1,{quoted(text)}") catch _ { List<Sale>() }
   expect WrittenAmount.read(text)?.amount == read.first()?.amount
-}
-
-test "a sale from another month is refused" {
-  date = each("2026-11-30", "2027-01-01", "2025-12-15")
-  expect from_csv("N,B,P,{date},A,1,1") fails WrongMonth { line: 2, .. }
-}
-
-test "a month may have no sales, but its file needs a header" {
-  expect from_csv("").is_empty()
-  expect parse("", december) fails MissingColumn { name: "region" }
-  expect parse("region,branch\n", december) fails MissingColumn { name: "product" }
-  expect parse(samples.header.replace("amount", "amount\u{c}"), december) fails MissingColumn {
-    name: "amount",
-  }
 }
