@@ -142,7 +142,7 @@ A million sales take about 25 seconds, and over a gigabyte of memory.
 These proofs are about the printed text, but leave out a page's header and lines of dashes, the name
 after `Total for`, the words Region, Branch and Product, the order of the groups and sales, blank
 lines, and that a page is filled before it breaks. The comparison with the old printer, below, checks
-those. [src/reading.stet](src/reading.stet) defines what the rows mean.
+those. [src/meaning.stet](src/meaning.stet) defines what the rows mean.
 
 **Proved,** of any excerpt or summary that's printed:
 - The expected figures and the warnings apply to the whole file.

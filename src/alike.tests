@@ -6,7 +6,7 @@ fn export_of(rows: [Text]) -> Export {
 }
 
 // Each set, as its names and their lines.
-fn listed(export: Export, level: Level) -> List<Text> {
+fn sketch(export: Export, level: Level) -> List<Text> {
   sets(export, level).map(set => set.map(row => "{row.group.name}:{row.line}").join(" "))
 }
 
@@ -48,8 +48,8 @@ test "accents, punctuation, spelling and alphabets all count" {
 
 test "names are only compared within the very same group" {
   export = export_of(["N,Leeds,Nuts", "n,leeds,nuts", "N,York,nuts", "S,Leeds,NUTS", "S,s,S"])
-  expect listed(export, :region) == ["N:2 n:3"]
-  expect listed(export, :branch).is_empty() and listed(export, :product).is_empty()
+  expect sketch(export, :region) == ["N:2 n:3"]
+  expect sketch(export, :branch).is_empty() and sketch(export, :product).is_empty()
 }
 
 test "a group's line is that of its own first row in the file, whatever the date" {
@@ -64,12 +64,12 @@ test "a group's line is that of its own first row in the file, whatever the date
       """,
     december,
   )
-  expect listed(export, :branch) == ["Leeds:4 leeds:3"]
+  expect sketch(export, :branch) == ["Leeds:4 leeds:3"]
 }
 
 test "sets and their names are in the report's order" {
   export = export_of(["S,a,P", "S,A,P", "N,ab,P", "N,z,P", "N,a b,P", "N,Z,P", "N,aB,P"])
-  expect listed(export, :branch) == ["Z:7 z:5", "a b:6 aB:8 ab:4", "A:3 a:2"]
+  expect sketch(export, :branch) == ["Z:7 z:5", "a b:6 aB:8 ab:4", "A:3 a:2"]
 }
 
 test "regions are warned of first, then branches, then products" {

@@ -4,7 +4,7 @@ part proofs/contents
 import ./figures { Figures }
 import ./outline { Group, Row }
 import ./paging { Page, entries_on }
-import ./reading { Entry, entries, open_below }
+import ./meaning { Entry, entries_of, open_below }
 import ./sales { Name }
 
 // The groups are a region and its branch, a region alone, or none for the grand total.
@@ -20,13 +20,13 @@ pub fn Total.closes(self, other: Total) -> Bool {
 
 // Whether these groups' innermost has its heading on the page, below the others' and not repeated.
 spec fn is_headed_on(page: Page, groups: [Group]) -> Bool {
-  any entry in entries([], page.rows) {
+  any entry in entries_of([], page.rows) {
     entry.row is :heading(group) and entry.under + [group] == groups
   }
 }
 
 spec fn is_totaled_on(page: Page, total: Total) -> Bool {
-  any entry in entries([], page.rows) {
+  any entry in entries_of([], page.rows) {
     entry.row is :subtotal(_, figures) and entry.under == total.groups and figures == total.figures
   }
 }
@@ -51,16 +51,16 @@ pub spec fn has_right_pages(total: Total, pages: [Page]) -> Bool {
 pub spec data Sum { groups: List<Group>, figures: Figures }
 
 // All of the totals among the entries, apart from the products'.
-pub spec fn sums_in(listed: [Entry]) -> [Sum] {
-  listed.flat_map(entry => match entry.row {
+pub spec fn sums_in(entries: [Entry]) -> [Sum] {
+  entries.flat_map(entry => match entry.row {
     :subtotal(group, figures) if group.level != :product => [Sum { groups: entry.under, figures }]
     :grand_total(figures) => [Sum { groups: [], figures }]
     else => []
   })
 }
 
-pub spec fn sums_of(listed: [Total]) -> [Sum] {
-  listed.map(total => Sum { groups: total.groups, figures: total.figures })
+pub spec fn sums_of(totals: [Total]) -> [Sum] {
+  totals.map(total => Sum { groups: total.groups, figures: total.figures })
 }
 
 // Returns them in the report's order, so a region follows its branches.
@@ -73,24 +73,26 @@ pub fn totals(pages: [Page]) -> List<Total> {
     invariant sums_of(found) == sums_in(entries_on(pages[..at]))
     invariant every total in found { has_right_pages(total, pages) }
     invariant every groups, first in first_pages { first <= at and starts_on(pages, first, groups) }
-    invariant every earlier in pages[..at] { has_headings(first_pages, entries([], earlier.rows)) }
+    invariant every earlier in pages[..at] {
+      has_headings(first_pages, entries_of([], earlier.rows))
+    }
 
     number = at + 1
     var open = List<Group>()
     for done, row in page.rows {
       invariant open == open_below([], page.rows[..done])
       invariant sums_of(found)
-        == sums_in(entries_on(pages[..at])) + sums_in(entries([], page.rows[..done]))
+        == sums_in(entries_on(pages[..at])) + sums_in(entries_of([], page.rows[..done]))
       invariant every total in found { has_right_pages(total, pages) }
       invariant every groups, first in first_pages {
         first <= number and starts_on(pages, first, groups)
       }
 
       invariant every earlier in pages[..at] {
-        has_headings(first_pages, entries([], earlier.rows))
+        has_headings(first_pages, entries_of([], earlier.rows))
       }
 
-      invariant has_headings(first_pages, entries([], page.rows[..done]))
+      invariant has_headings(first_pages, entries_of([], page.rows[..done]))
 
       proof row_is_an_entry(page.rows, done)
       match row {

@@ -4,8 +4,8 @@ part proofs/excerpt
 import ./alike { quoted }
 import ./outline { Group, Level }
 import ./paging { Page, entries_on, last_row }
-import ./reading {
-  Entry, all_right, ends_with_totals, has_sales, is_right, is_subtotal, is_total, is_under,
+import ./meaning {
+  Entry, all_right, ends_with_totals, has_sales, is_right, is_subtotal, is_sum_of_group, is_under,
   sales_in, total_count, totals_each_once,
 }
 import ./sales { Sale }
@@ -33,17 +33,17 @@ spec fn are_asked_for(groups: [Group], region: Str, branch: Text?) -> Bool {
 }
 
 // Whether the pages are a true excerpt of the whole month's sales.
-pub spec fn is_excerpt(pages: [Page], month: [Sale], region: Str, branch: Text?) -> Bool {
-  listed = entries_on(pages)
-  last = listed.last() else return false
+pub spec fn is_excerpt(pages: [Page], all_sales: [Sale], region: Str, branch: Text?) -> Bool {
+  entries = entries_on(pages)
+  last = entries.last() else return false
 
   // It has each of its own sales and no other, and its last row is the total that was asked for.
-  is_permutation(sales_in(listed), month.filter(sale => is_asked_for(sale, region, branch)))
+  is_permutation(sales_in(entries), all_sales.filter(sale => is_asked_for(sale, region, branch)))
     and last_row(pages) == last.row
     and last.row is :subtotal(_, _)
     and are_asked_for(last.under, region, branch)
     // No total on it misleads. Each sums all of its group's sales in the month, as the report's do.
-    and all_right(listed, month)
+    and all_right(entries, all_sales)
 }
 
 pub fn choose(sales: [Sale], selection: Selection) -> List<Sale> {

@@ -2,7 +2,7 @@ import ./report
 import ./samples { Sample, ShortPage, december, from_csv }
 
 // Each invoice is the row's position.
-fn month() -> List<Sale> {
+fn all_sales() -> List<Sale> {
   groups = [
     "North,Newport",
     "South,Newport",
@@ -20,7 +20,7 @@ fn month() -> List<Sale> {
 }
 
 fn invoices(region: Str, branch: Text? = none) -> Text {
-  choose(month(), Selection { region, branch }).map(sale => sale.invoice).join(" ")
+  choose(all_sales(), Selection { region, branch }).map(sale => sale.invoice).join(" ")
 }
 
 fn refusal(region: Str, branch: Text? = none) -> List<Text> {

@@ -101,8 +101,8 @@ fn choose_sales(all_read: [Sale], selection: Selection) -> List<Sale> {
   }
 }
 
-fn checked_report(options: Options, listed: [Sale]) -> Report {
-  report.write(options.month, listed, options.page_length) catch e {
+fn checked_report(options: Options, chosen: [Sale]) -> Report {
+  report.write(options.month, chosen, options.page_length) catch e {
     message: LogLine = match e {
       compare.Mismatch(mismatch) => "{mismatch}"
       legacy.Unreadable(refusal) => "the extractor refused the report: {refusal.reason}"
@@ -154,10 +154,10 @@ fn run(options: Options) {
   // The only text that's printed is a report that passed its checks, or its excerpt or summary if
   // that was asked for. It has the month, the page length and just the sales that were asked for.
   claim before io.write_stdout(bytes) {
-    any report.write(month, listed, page_length) returned checked {
+    any report.write(month, chosen, page_length) returned checked {
       month == options.month
         and page_length == options.page_length
-        and (any read_sales(_) returned all_read { listed == asked_for(all_read.sales, options) })
+        and (any read_sales(_) returned all_read { chosen == asked_for(all_read.sales, options) })
         and if options.region is not none {
           any Report.as_excerpt(source, _) returned text {
             source == checked and bytes == text.bytes

@@ -2,9 +2,9 @@
 part proofs/outline
 
 import ./figures { Figures }
-import ./reading {
-  Entry, all_right, ends_with_totals, entries, is_subtotal, has_sales, is_right, is_total, is_under,
-  open_below, sales_in, total_count, totals_each_once,
+import ./meaning {
+  Entry, all_right, ends_with_totals, entries_of, is_subtotal, has_sales, is_right, is_sum_of_group,
+  is_under, open_below, sales_in, total_count, totals_each_once,
 }
 import ./sales { Name, Sale, is_grouped }
 
@@ -62,7 +62,7 @@ fn shared_depth(sale: Sale, other: Sale) -> Depth {
 }
 
 pub spec fn entries_in(blocks: [Block]) -> [Entry] {
-  blocks.flat_map(block => entries(block.open_groups, block.rows))
+  blocks.flat_map(block => entries_of(block.open_groups, block.rows))
 }
 
 // The groups that the last block leaves open.
@@ -119,7 +119,7 @@ pub fn blocks(sales: [Sale]) -> List<Block> {
   var blocks = List<Block>(), subtotals = [Figures {}; levels], grand_total = Figures {}
   for at, sale in sales {
     invariant outlines(blocks, sales, at, open_before_sale(sales, at))
-    invariant is_total(grand_total, [], sales[..at])  // It sums the sales so far.
+    invariant is_sum_of_group(grand_total, [], sales[..at])  // It sums the sales so far.
     invariant at == 0 or are_subtotals(subtotals, 0, sales[at - 1], sales[..at])
     invariant if 0 < at == sales.size { ends_by_closing(blocks, 0) }
 

@@ -6,7 +6,7 @@ import ./frame { footer_lines, header_lines }
 import ./outline {
   Block, Group, Level, Row, entries_in, has_figures, is_chained, left_open, max_block_lines,
 }
-import ./reading { Entry, ends_with_totals, entries, is_subtotal, open_below }
+import ./meaning { Entry, ends_with_totals, entries_of, is_subtotal, open_below }
 
 // The shortest page has room for its brought-forward line and the tallest block.
 pub const min_page_length = header_lines + 1 + max_block_lines + footer_lines
@@ -34,7 +34,9 @@ spec fn adds_up(page: Page) -> Bool {
 }
 
 // Each page is read by itself, so a row is only under the headings that are on its own page.
-pub spec fn entries_on(pages: [Page]) -> [Entry] { pages.flat_map(page => entries([], page.rows)) }
+pub spec fn entries_on(pages: [Page]) -> [Entry] {
+  pages.flat_map(page => entries_of([], page.rows))
+}
 
 // Whether the rows begin by repeating these groups' headings, and repeat no other.
 spec fn repeats(rows: [Row], open: [Group]) -> Bool {
@@ -73,7 +75,7 @@ fn add_rows(edit page: Page, rows: [Row]) {
 fn continuation(page: Page, block: Block) -> Page {
   claim adds_up(result)
   claim repeats(result.rows, block.open_groups)
-  claim open_below([], result.rows) == block.open_groups and entries([], result.rows).is_empty()
+  claim open_below([], result.rows) == block.open_groups and entries_of([], result.rows).is_empty()
 
   rows = block.open_groups.map(group => Row.repeated_heading(group))
   Page { brought_forward: page.carried_forward, rows, carried_forward: page.carried_forward }
@@ -115,7 +117,7 @@ pub fn paginate(blocks: [Block], page_length: PageLength) -> List<Page> {
       ends_with_figures(page)
     }
 
-    invariant entries_on(pages) + entries([], page.rows) == entries_in(blocks[..at])
+    invariant entries_on(pages) + entries_of([], page.rows) == entries_in(blocks[..at])
     invariant open_below([], page.rows) == left_open(blocks[..at])
     invariant repeats(page.rows, open_at_foot(pages))
     invariant every i, earlier in pages { repeats(earlier.rows, open_at_foot(pages[..i])) }
@@ -129,7 +131,7 @@ pub fn paginate(blocks: [Block], page_length: PageLength) -> List<Page> {
       page.rows.push(:gap)
     }
 
-    proof reading_goes_on(page.rows, block.rows)
+    proof entries_go_on(page.rows, block.rows)
     add_rows(edit page, block.rows)
   }
 
@@ -155,9 +157,9 @@ pub fn up_to_total(pages: [Page], level: Level) -> List<Page> {
   claim last_row(result) is some(row) and is_subtotal(row, level)
 
   // A report loses just its grand total, and for a branch, its last region's total.
-  spec listed = entries_on(pages)
-  claim if ends_with_totals(listed) and level != :product {
-    entries_on(result) == listed[..listed.size - if level == :region { 1 } else { 2 }]
+  spec entries = entries_on(pages)
+  claim if ends_with_totals(entries) and level != :product {
+    entries_on(result) == entries[..entries.size - if level == :region { 1 } else { 2 }]
   }
 
   for at, page in reverse pages {

@@ -5,7 +5,7 @@ import ./frame { are_sound, keeps_the_rules, shows_pages }
 import ./legacy { Legacy }
 import ./outline { Level }
 import ./paging { Page, PageLength, entries_on }
-import ./reading { all_right, ends_with_totals, sales_in, totals_each_once }
+import ./meaning { all_right, ends_with_totals, sales_in, totals_each_once }
 import ./report_layout { ReportLayout }
 import ./sales { Sale, in_report_order }
 
@@ -25,11 +25,11 @@ pub data NotRecovered {}
 // Whether the pages show each sale once, under its own headings, with the right total for each
 // group.
 spec fn account_for(pages: [Page], sales: [Sale]) -> Bool {
-  listed = entries_on(pages)
-  is_permutation(sales_in(listed), sales)
-    and all_right(listed, sales)
-    and totals_each_once(listed, sales)
-    and (sales.is_empty() or ends_with_totals(listed))
+  entries = entries_on(pages)
+  is_permutation(sales_in(entries), sales)
+    and all_right(entries, sales)
+    and totals_each_once(entries, sales)
+    and (sales.is_empty() or ends_with_totals(entries))
 }
 
 pub fn write(month: time.YearMonth, sales: [Sale], page_length: PageLength) -> Report {
@@ -81,7 +81,7 @@ pub fn write(month: time.YearMonth, sales: [Sale], page_length: PageLength) -> R
 
   ordered = in_report_order(sales)
   pages = paging.paginate(outline.blocks(ordered), page_length)
-  proof reading.order_is_ignored(entries_on(pages), ordered, sales)
+  proof meaning.order_is_ignored(entries_on(pages), ordered, sales)
   layout = ReportLayout.fitting(pages)
   text = frame.render(:report, month, pages, layout)
   proof frame.text_keeps_the_rules(text, :report, pages, layout, page_length)

@@ -1,9 +1,9 @@
 part of outline
 
 // Whether there's one total for each group of these sales that isn't still open, and no other.
-spec fn has_closed_totals(listed: [Entry], sales: [Sale], open: [Group]) -> Bool {
+spec fn has_closed_totals(entries: [Entry], sales: [Sale], open: [Group]) -> Bool {
   every groups: List<Group> {
-    total_count(listed, groups) == Int(has_sales(groups, sales) and not groups.is_prefix_of(open))
+    total_count(entries, groups) == Int(has_sales(groups, sales) and not groups.is_prefix_of(open))
   }
 }
 
@@ -31,15 +31,15 @@ spec fn are_subtotals(
   sales: [Sale],
 ) -> Bool {
   every depth in from..levels {
-    is_total(subtotals[depth], groups_of(sale)[..depth + 1], sales)
+    is_sum_of_group(subtotals[depth], groups_of(sale)[..depth + 1], sales)
   }
 }
 
 spec fn are_headings(rows: [Row], open: [Group], opened: [Group]) -> Bool {
   open_below(open, rows) == opened
     and open.size + rows.size == opened.size
-    and sales_in(entries(open, rows)).is_empty()
-    and every entry in entries(open, rows) { entry.row is :heading(_) and is_right(entry, []) }
+    and sales_in(entries_of(open, rows)).is_empty()
+    and every entry in entries_of(open, rows) { entry.row is :heading(_) and is_right(entry, []) }
 }
 
 spec fn are_sale_rows(
@@ -49,14 +49,14 @@ spec fn are_sale_rows(
   product_total: Figures?,
 ) -> Bool {
   path = groups_of(sale)
-  listed = entries(path[..open_before], rows)
+  entries = entries_of(path[..open_before], rows)
   is_closing = product_total is not none
   open_below(path[..open_before], rows) == path[..levels - Int(is_closing)]
-    and sales_in(listed) == [sale]
+    and sales_in(entries) == [sale]
     and (every groups: List<Group> {
-      total_count(listed, groups) == Int(is_closing and groups == path)
+      total_count(entries, groups) == Int(is_closing and groups == path)
     })
-    and every entry in listed {
+    and every entry in entries {
       match entry.row {
         :subtotal(group, figures) =>
           entry.under == path and entry.under.last() == group and product_total == figures
@@ -71,23 +71,23 @@ proof fn none_before(sales: [Sale], at: Int, groups: [Group]) {
   require is_grouped(sales), 0 <= at < sales.size, is_under(sales[at], groups)
   require at == 0 or not is_under(sales[at - 1], groups)
   claim every other in sales[..at] { not is_under(other, groups) }
-  claim is_total(Figures {}, groups, sales[..at])
+  claim is_sum_of_group(Figures {}, groups, sales[..at])
 }
 
 // A group's total is complete once the sale that closes it has been added.
 proof fn none_after(sales: [Sale], at: Int, groups: [Group], figures: Figures) {
   require is_grouped(sales), 0 <= at < sales.size, is_under(sales[at], groups)
   require at + 1 == sales.size or not is_under(sales[at + 1], groups)
-  require is_total(figures, groups, sales[..at + 1])
+  require is_sum_of_group(figures, groups, sales[..at + 1])
   claim every other in sales[at + 1..] { not is_under(other, groups) }
-  claim is_total(figures, groups, sales)
+  claim is_sum_of_group(figures, groups, sales)
 }
 
 proof fn new_groups_start_at_zero(sales: [Sale], at: Int, open_before: Depth) {
   require is_grouped(sales), 0 <= at < sales.size
   require open_before == open_before_sale(sales, at).size
   claim every depth in open_before..levels {
-    is_total(Figures {}, groups_of(sales[at])[..depth + 1], sales[..at])
+    is_sum_of_group(Figures {}, groups_of(sales[at])[..depth + 1], sales[..at])
   } by {
     none_before(sales, at, groups_of(sales[at])[..depth + 1])
   }
@@ -103,7 +103,7 @@ proof fn closed_groups_are_complete(
   require open_after == open_before_sale(sales, at + 1).size
   require are_subtotals(subtotals, 0, sales[at], sales[..at + 1])
   claim every depth in open_after..levels {
-    is_total(subtotals[depth], groups_of(sales[at])[..depth + 1], sales)
+    is_sum_of_group(subtotals[depth], groups_of(sales[at])[..depth + 1], sales)
   } by {
     none_after(sales, at, groups_of(sales[at])[..depth + 1], subtotals[depth])
   }
@@ -124,11 +124,11 @@ proof fn adds_sale(
   require block.open_groups == open_before_sale(sales, at), block.open_groups == path[..open_before]
   require outlines(blocks, sales, at, block.open_groups)
   require are_sale_rows(block.rows, sales[at], open_before, product_total)
-  require if product_total is some(figures) { is_total(figures, path, sales) }
+  require if product_total is some(figures) { is_sum_of_group(figures, path, sales) }
 
   claim outlines(blocks + [block], sales, at + 1, path[..levels - Int(product_total is not none)])
 
-  spec added = entries(block.open_groups, block.rows)
+  spec added = entries_of(block.open_groups, block.rows)
   prove entries_in(blocks + [block]) == entries_in(blocks) + added
   prove all_right(added, sales)
   prove has_closed_totals(
@@ -146,7 +146,7 @@ proof fn adds_subtotal(blocks: [Block], block: Block, sales: [Sale], at: Int, de
   require outlines(blocks, sales, at + 1, open), block.open_groups == open
   require block.rows is [:subtotal(group, figures)]
     and group == open[depth]
-    and is_total(figures, open, sales)
+    and is_sum_of_group(figures, open, sales)
 
   claim outlines(blocks + [block], sales, at + 1, groups_of(sales[at])[..depth])
 
@@ -158,13 +158,15 @@ proof fn adds_subtotal(blocks: [Block], block: Block, sales: [Sale], at: Int, de
 
 proof fn adds_grand_total(blocks: [Block], block: Block, sales: [Sale]) {
   require outlines(blocks, sales, sales.size, []), block.open_groups.is_empty()
-  require block.rows is [:grand_total(figures)] and is_total(figures, [], sales)
+  require block.rows is [:grand_total(figures)] and is_sum_of_group(figures, [], sales)
 
-  spec listed = entries_in(blocks + [block])
+  spec entries = entries_in(blocks + [block])
   claim is_chained(blocks + [block]) and left_open(blocks + [block]).is_empty()
-  claim sales_in(listed) == sales and all_right(listed, sales) and totals_each_once(listed, sales)
+  claim sales_in(entries) == sales
+    and all_right(entries, sales)
+    and totals_each_once(entries, sales)
 
-  prove listed == entries_in(blocks) + [Entry { under: [], row: block.rows[0] }]
+  prove entries == entries_in(blocks) + [Entry { under: [], row: block.rows[0] }]
 }
 
 // Whether the last blocks are the totals of a branch and then its region, as far out as this depth.

@@ -19,15 +19,15 @@ pub spec fn open_below(open: [Group], rows: [Row]) -> [Group] {
 }
 
 // Blank lines and repeated headings only come from paging, so they aren't entries.
-pub spec fn entries(open: [Group], rows: [Row]) -> [Entry] {
+pub spec fn entries_of(open: [Group], rows: [Row]) -> [Entry] {
   row = rows.last() else return []
   above = rows[..rows.size - 1]
-  if row is :gap | :repeated_heading(_) { return entries(open, above) }
-  entries(open, above) + [Entry { under: open_below(open, above), row }]
+  if row is :gap | :repeated_heading(_) { return entries_of(open, above) }
+  entries_of(open, above) + [Entry { under: open_below(open, above), row }]
 }
 
-pub spec fn sales_in(listed: [Entry]) -> [Sale] {
-  listed.flat_map(entry => if entry.row is :sale(sale) { [sale] } else { [] })
+pub spec fn sales_in(entries: [Entry]) -> [Sale] {
+  entries.flat_map(entry => if entry.row is :sale(sale) { [sale] } else { [] })
 }
 
 pub spec fn is_under(sale: Sale, groups: [Group]) -> Bool {
@@ -38,7 +38,7 @@ pub spec fn is_under(sale: Sale, groups: [Group]) -> Bool {
 }
 
 // Whether the figures are the sum of all of the sales that belong under these groups.
-pub spec fn is_total(figures: Figures, groups: [Group], sales: [Sale]) -> Bool {
+pub spec fn is_sum_of_group(figures: Figures, groups: [Group], sales: [Sale]) -> Bool {
   figures.quantity == sales.sum(sale => if is_under(sale, groups) { sale.quantity } else { 0 })
     and figures.cents
       == sales.sum(sale => if is_under(sale, groups) { sale.amount.units } else { 0 })
@@ -51,19 +51,19 @@ pub spec fn is_right(entry: Entry, sales: [Sale]) -> Bool {
     :sale(sale) => under.size == 3 and is_under(sale, under)
     :subtotal(group, figures) => Int(group.level) + 1 == under.size
       and under.last() == group
-      and is_total(figures, under, sales)
-    :grand_total(figures) => under.is_empty() and is_total(figures, [], sales)
+      and is_sum_of_group(figures, under, sales)
+    :grand_total(figures) => under.is_empty() and is_sum_of_group(figures, [], sales)
     :repeated_heading(_) | :gap => false
   }
 }
 
-pub spec fn all_right(listed: [Entry], sales: [Sale]) -> Bool {
-  every entry in listed { is_right(entry, sales) }
+pub spec fn all_right(entries: [Entry], sales: [Sale]) -> Bool {
+  every entry in entries { is_right(entry, sales) }
 }
 
 // How many totals there are for these groups. The grand total is the one for no groups.
-pub spec fn total_count(listed: [Entry], groups: [Group]) -> Int {
-  listed.count(entry => entry.row is :subtotal(_, _) | :grand_total(_) and entry.under == groups)
+pub spec fn total_count(entries: [Entry], groups: [Group]) -> Int {
+  entries.count(entry => entry.row is :subtotal(_, _) | :grand_total(_) and entry.under == groups)
 }
 
 pub spec fn has_sales(groups: [Group], sales: [Sale]) -> Bool {
@@ -71,9 +71,9 @@ pub spec fn has_sales(groups: [Group], sales: [Sale]) -> Bool {
 }
 
 // Each group that has sales is totaled once, and so is the whole report, and nothing else is.
-pub spec fn totals_each_once(listed: [Entry], sales: [Sale]) -> Bool {
+pub spec fn totals_each_once(entries: [Entry], sales: [Sale]) -> Bool {
   every groups: List<Group> {
-    total_count(listed, groups) == Int(groups.is_empty() or has_sales(groups, sales))
+    total_count(entries, groups) == Int(groups.is_empty() or has_sales(groups, sales))
   }
 }
 
@@ -82,15 +82,17 @@ pub spec fn is_subtotal(row: Row, level: Level) -> Bool {
 }
 
 // Whether the last three entries are a branch's total, a region's and the grand total.
-pub spec fn ends_with_totals(listed: [Entry]) -> Bool {
-  listed.size >= 3
-    and is_subtotal(listed[listed.size - 3].row, :branch)
-    and is_subtotal(listed[listed.size - 2].row, :region)
-    and listed[listed.size - 1].row is :grand_total(_)
+pub spec fn ends_with_totals(entries: [Entry]) -> Bool {
+  entries.size >= 3
+    and is_subtotal(entries[entries.size - 3].row, :branch)
+    and is_subtotal(entries[entries.size - 2].row, :region)
+    and entries[entries.size - 1].row is :grand_total(_)
 }
 
 // Totals don't depend on the order of the sales.
-pub proof fn order_is_ignored(listed: [Entry], sorted: [Sale], sales: [Sale]) {
-  require is_permutation(sorted, sales), all_right(listed, sorted), totals_each_once(listed, sorted)
-  claim all_right(listed, sales) and totals_each_once(listed, sales)
+pub proof fn order_is_ignored(entries: [Entry], sorted: [Sale], sales: [Sale]) {
+  require is_permutation(sorted, sales),
+    all_right(entries, sorted),
+    totals_each_once(entries, sorted)
+  claim all_right(entries, sales) and totals_each_once(entries, sales)
 }
