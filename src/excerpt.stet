@@ -19,44 +19,44 @@ pub fn Selection.level(self) -> Level {
 
 pub data NoSales { messages: List<Text> }
 
-pub spec fn is_asked_for(sale: Sale, region: Str, branch: Text?) -> Bool {
-  sale.region == region and if branch is some(name) { sale.branch == name }
+pub spec fn is_asked_for(sale: Sale, selection: Selection) -> Bool {
+  sale.region == selection.region and if selection.branch is some(name) { sale.branch == name }
 }
 
 // Whether these are the groups that were asked for, and none within them.
-spec fn are_asked_for(groups: [Group], region: Str, branch: Text?) -> Bool {
-  if branch is some(name) {
-    groups.size == 2 and groups[0].name == region and groups[1].name == name
+spec fn are_asked_for(groups: [Group], selection: Selection) -> Bool {
+  if selection.branch is some(name) {
+    groups.size == 2 and groups[0].name == selection.region and groups[1].name == name
   } else {
-    groups.size == 1 and groups[0].name == region
+    groups.size == 1 and groups[0].name == selection.region
   }
 }
 
 // Whether the pages are a true excerpt of the whole month's sales.
-pub spec fn is_excerpt(pages: [Page], all_sales: [Sale], region: Str, branch: Text?) -> Bool {
+pub spec fn is_excerpt(pages: [Page], all_sales: [Sale], selection: Selection) -> Bool {
   entries = entries_on(pages)
   last = entries.last() else return false
 
   // It has each of its own sales and no other, and its last row is the total that was asked for.
-  is_permutation(sales_in(entries), all_sales.filter(sale => is_asked_for(sale, region, branch)))
+  is_permutation(sales_in(entries), all_sales.filter(sale => is_asked_for(sale, selection)))
     and last_row(pages) == last.row
     and last.row is :subtotal(_, _)
-    and are_asked_for(last.under, region, branch)
+    and are_asked_for(last.under, selection)
     // No total on it misleads. Each sums all of its group's sales in the month, as the report's do.
     and all_right(entries, all_sales)
 }
 
 pub fn choose(sales: [Sale], selection: Selection) -> List<Sale> {
   claim if succeeds {
-    result == sales.filter(sale => is_asked_for(sale, selection.region, selection.branch))
+    result == sales.filter(sale => is_asked_for(sale, selection))
   }
 
-  claim succeeds == any sale in sales { is_asked_for(sale, selection.region, selection.branch) }
+  claim succeeds == any sale in sales { is_asked_for(sale, selection) }
 
   // A manager never sees another's sales, and never misses one of their own, even a repeated one.
   claim if succeeds {
     every sale: Sale {
-      is_own = is_asked_for(sale, selection.region, selection.branch)
+      is_own = is_asked_for(sale, selection)
       result.count_of(sale) == if is_own { sales.count_of(sale) } else { 0 }
     }
   }

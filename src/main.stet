@@ -147,7 +147,7 @@ fn write_warnings(warnings: [Text]) {
 
 spec fn asked_for(all_read: [Sale], options: Options) -> [Sale] {
   region = options.region else return all_read
-  all_read.filter(sale => excerpt.is_asked_for(sale, region, options.branch))
+  all_read.filter(sale => excerpt.is_asked_for(sale, Selection { region, branch: options.branch }))
 }
 
 fn run(options: Options) {
@@ -176,7 +176,7 @@ fn run(options: Options) {
   claim before Report.as_excerpt(source, level) {
     options.region is some(region) and every read_sales(_) returned all_read {
       if paging.up_to_total(source.pages, level) returns shown {
-        excerpt.is_excerpt(shown, all_read.sales, region, options.branch)
+        excerpt.is_excerpt(shown, all_read.sales, Selection { region, branch: options.branch })
       }
     }
   }
