@@ -48,6 +48,20 @@ Options is cli.Cli {
   branch as "--branch NAME"
 }
 
+// What's printed.
+type Request = report | summary | excerpt(Selection)
+
+fn Options.request(self) -> Request {
+  claim match result {
+    :report => @region is none and not @summary
+    :summary => @summary
+    :excerpt(selection) => @region == selection.region and @branch == selection.branch
+  }
+
+  if @region is some(region) { return :excerpt(Selection { region, branch: @branch }) }
+  if @summary { :summary } else { :report }
+}
+
 // The parser can only refuse repeats of every option or of none, and its help says of a list that
 // it can be repeated. So these are counted here. A value that looks like an option never stands
 // alone.
@@ -91,6 +105,14 @@ fn read_sales(options: Options) -> Export {
     else fail Failure { problem: :invalid_sales, messages: ["the input isn't UTF-8"] }
   sales_csv.parse(text, options.month) catch e {
     fail Failure { problem: :invalid_sales, messages: [system.unquoted_line("{e}")] }
+  }
+}
+
+fn check_against_ledger(all_read: [Sale], options: Options) {
+  differences = ledger.differences(all_read, options.expect_sales, options.expect_amount)
+  if not differences.is_empty() {
+    messages = differences.map(difference => system.unquoted_line(difference))
+    fail Failure { problem: :unexpected_sales, messages }
   }
 }
 
@@ -145,9 +167,9 @@ fn write_warnings(warnings: [Text]) {
   }
 }
 
-spec fn asked_for(all_read: [Sale], options: Options) -> [Sale] {
-  region = options.region else return all_read
-  all_read.filter(sale => excerpt.is_asked_for(sale, Selection { region, branch: options.branch }))
+spec fn asked_for(all_read: [Sale], request: Request) -> [Sale] {
+  :excerpt(selection) = request else return all_read
+  all_read.filter(sale => excerpt.is_asked_for(sale, selection))
 }
 
 fn run(options: Options) {
@@ -157,26 +179,26 @@ fn run(options: Options) {
     any report.write(month, chosen, page_length) returned checked {
       month == options.month
         and page_length == options.page_length
-        and (any read_sales(_) returned all_read { chosen == asked_for(all_read.sales, options) })
-        and if options.region is not none {
-          any Report.as_excerpt(source, _) returned text {
-            source == checked and bytes == text.bytes
-          }
-        } else if options.summary {
-          any summary.write(source) returned summarized {
+        and (any read_sales(_) returned all_read {
+          chosen == asked_for(all_read.sales, options.request())
+        })
+        and match options.request() {
+          :report => bytes == checked.text.bytes
+          :summary => any summary.write(source) returned summarized {
             source == checked and bytes == summarized.text.bytes
           }
-        } else {
-          bytes == checked.text.bytes
+          :excerpt(_) => any Report.as_excerpt(source, _) returned text {
+            source == checked and bytes == text.bytes
+          }
         }
     }
   }
 
   // An excerpt's pages are true of the whole file, and end at the total that was asked for.
   claim before Report.as_excerpt(source, level) {
-    options.region is some(region) and every read_sales(_) returned all_read {
+    options.request() is :excerpt(selection) and every read_sales(_) returned all_read {
       if paging.up_to_total(source.pages, level) returns shown {
-        excerpt.is_excerpt(shown, all_read.sales, Selection { region, branch: options.branch })
+        excerpt.is_excerpt(shown, all_read.sales, selection)
       }
     }
   }
@@ -205,33 +227,30 @@ fn run(options: Options) {
   claim never uses Stdout except [io.write_stdout]
 
   export = read_sales(options)
-  differences = ledger.differences(export.sales, options.expect_sales, options.expect_amount)
-  if not differences.is_empty() {
-    messages = differences.map(difference => system.unquoted_line(difference))
-    fail Failure { problem: :unexpected_sales, messages }
+  check_against_ledger(export.sales, options)
+
+  request = options.request()
+  chosen: [Sale] = match request {
+    :report | :summary => export.sales
+    :excerpt(selection) => choose_sales(export.sales, selection)
   }
 
-  if options.region is some(region) {
-    selection = Selection { region, branch: options.branch }
-    chosen = choose_sales(export.sales, selection)
-    written = checked_report(options, chosen)
-    proof excerpt.cut_is_excerpt(written.pages, export.sales, selection)
-    print(written.as_excerpt(selection.level()))
-    Log.line("excerpt: {chosen.size} of {export.sales.size} sales")
-    log_checks(written, chosen.size)
-  } else {
-    written = checked_report(options, export.sales)
-    if options.summary {
+  written = checked_report(options, chosen)
+  match request {
+    :report => print(written.text)
+    :summary => {
       summarized = summary.write(written)
       print(summarized.text)
       Log.line("summary pages: {summarized.page_count}")
-    } else {
-      print(written.text)
     }
-
-    log_checks(written, export.sales.size)
+    :excerpt(selection) => {
+      proof excerpt.cut_is_excerpt(written.pages, export.sales, selection)
+      print(written.as_excerpt(selection.level()))
+      Log.line("excerpt: {chosen.size} of {export.sales.size} sales")
+    }
   }
 
+  log_checks(written, chosen.size)
   write_warnings(alike.warnings(export))
 }
 
