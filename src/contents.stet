@@ -2,9 +2,9 @@
 part proofs/contents
 
 import ./figures { Figures }
+import ./meaning { Entry, entries_of, open_below }
 import ./outline { Group, Row }
 import ./paging { Page, entries_on }
-import ./meaning { Entry, entries_of, open_below }
 import ./sales { Name }
 
 // The groups are a region and its branch, a region alone, or none for the grand total.

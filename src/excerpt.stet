@@ -2,12 +2,12 @@
 part proofs/excerpt
 
 import ./alike { quoted }
-import ./outline { Group, Level }
-import ./paging { Page, entries_on, last_row }
 import ./meaning {
   Entry, all_right, ends_with_totals, has_sales, is_right, is_subtotal, is_sum_of_group, is_under,
   sales_in, total_count, totals_each_once,
 }
+import ./outline { Group, Level }
+import ./paging { Page, entries_on, last_row }
 import ./sales { Sale }
 
 // The names as they were asked for, which needn't be ones that a sale could have.

@@ -15,12 +15,13 @@ pub data Page<Row> { brought_forward: Figures, rows: List<Row>, carried_forward:
 pub trait Layout {
   type Row
 
-  // Whether it's a sale or a total, and so not a heading or a blank.
+  // Whether the row is a sale or a total, and so not a heading or a blank.
   spec has_figures(row: Self.Row) -> Bool
 
-  // Whether it begins as the line for such a row does.
+  // Whether the line begins as such a row's does.
   spec begins_as_figures(line: [u8]) -> Bool
 
+  // What a row's line has to say. Each layout states this apart from its `row_line`.
   spec shows_row(self, line: [u8], row: Self.Row) -> Bool
     claim if result and Self.has_figures(row) { Self.begins_as_figures(line) }
 
@@ -134,9 +135,11 @@ pub spec fn are_sound<L: Layout>(pages: [Page<L.Row>], page_length: Int) -> Bool
 // The same three rules, as someone with only the text would check them.
 pub spec fn keeps_the_rules<L: Layout>(text: [u8], page_length: Int) -> Bool {
   printed = printed_pages(text)
-  (every lines in printed {
-    lines.size <= page_length and ends_below_its_headings<L>(lines)
-  }) and every at in 1..printed.size { carries_to(printed[at - 1], printed[at]) }
+  every at, lines in printed {
+    lines.size <= page_length
+      and ends_below_its_headings<L>(lines)
+      and (at == 0 or carries_to(printed[at - 1], lines))
+  }
 }
 
 // Whether the line above a page's footer is a sale or a total.

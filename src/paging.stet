@@ -3,10 +3,10 @@ part proofs/paging
 
 import ./figures { Figures }
 import ./frame { footer_lines, header_lines }
+import ./meaning { Entry, ends_with_totals, entries_of, is_subtotal, open_below }
 import ./outline {
   Block, Group, Level, Row, entries_in, has_figures, is_chained, left_open, max_block_lines,
 }
-import ./meaning { Entry, ends_with_totals, entries_of, is_subtotal, open_below }
 
 // The shortest page has room for its brought-forward line and the tallest block.
 pub const min_page_length = header_lines + 1 + max_block_lines + footer_lines

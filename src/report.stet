@@ -3,9 +3,9 @@ import time
 import ./compare
 import ./frame { are_sound, keeps_the_rules, shows_pages }
 import ./legacy { Legacy }
+import ./meaning { all_right, ends_with_totals, sales_in, totals_each_once }
 import ./outline { Level }
 import ./paging { Page, PageLength, entries_on }
-import ./meaning { all_right, ends_with_totals, sales_in, totals_each_once }
 import ./report_layout { ReportLayout }
 import ./sales { Sale, in_report_order }
 

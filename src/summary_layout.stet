@@ -6,7 +6,7 @@ import ./frame { Layout }
 import ./sales { is_one_line, name_is_one_line }
 import ./summary_paging { Page, Row, branch_indent, fits_label, is_long, label_width }
 
-// The widths of the three columns after the label.
+// A summary has a column of page numbers between its labels and its figures.
 pub data SummaryLayout { pages_width: Int, columns: Columns }
 
 const usual_layout = SummaryLayout { pages_width: 11, columns: usual_columns }
