@@ -216,6 +216,11 @@ test "the spaces inside a name are kept, and so is a mark that shapes its last l
   expect from_csv("N,{name},P,2026-12-01,A,1,1")[0].branch == name
 }
 
+test "a quantity may have any number of zeros after its point, though an amount may not" {
+  expect from_csv("N,B,P,2026-12-01,A,1.0000,1")[0].quantity == 1
+  expect from_csv("N,B,P,2026-12-01,A,1,1.0000") fails csv.RecordError { column: "amount", .. }
+}
+
 test "an amount is never rounded" {
   amount = each("1.005", "92233720368547758.08", "", "ten")
   expect from_csv("N,B,P,2026-12-01,A,1,{amount}") fails csv.RecordError { column: "amount", .. }
